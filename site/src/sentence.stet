@@ -1,0 +1,121 @@
+// A sentence, and what one melt does to it. Nothing here knows about grammar or the weather.
+
+pub type Letter = u8 where 'A' <= it <= 'Z'
+pub type Word = List<Letter> where it.size >= 1
+pub type Sentence = List<Word>
+
+// A melt names a word by its place in the sentence, and a letter by its place in that word.
+pub type Melt = letter(word: Size, at: Size) | word(word: Size)
+
+pub fn Melt.word_index(self) -> Size {
+  match self {
+    :letter(word, _) | :word(word) => word
+  }
+}
+
+// Whether the sentence has the letter or the word that this melt names.
+pub fn Melt.fits(self, sentence: [Word]) -> Bool {
+  match self {
+    :letter(word, at) => word < sentence.size and at < sentence[word].size
+    :word(word) => word < sentence.size
+  }
+}
+
+// The letters that this melt takes, as a range of all the sentence's letters, without its spaces.
+pub fn Melt.span(self, sentence: [Word]) -> (Int, Int) {
+  require @fits(sentence)
+
+  start = letter_count(sentence[..@word_index()])
+  match self {
+    :letter(_, at) => (start + at, start + at + 1)
+    :word(word) => (start, start + sentence[word].size)
+  }
+}
+
+pub fn letter_count(sentence: [Word]) -> Int { sentence.sum(word => word.size) }
+
+spec fn letters_of(sentence: [Word]) -> [Letter] { sentence.flat_map(word => word) }
+
+// The brief's rule: one whole word has gone, or one letter has, and the rest is as it was.
+pub spec fn is_one_melt(before: [Word], melt: Melt, after: [Word]) -> Bool {
+  index = melt.word_index()
+  melt.fits(before) and match melt {
+    :letter(_, at) if before[index].size > 1 => after.size == before.size
+      and after[index] == before[index][..at] + before[index][at + 1..]
+      and every other in 0..before.size { other == index or after[other] == before[other] }
+    else => after == before[..index] + before[index + 1..]
+  }
+}
+
+pub fn melted(sentence: [Word], melt: Melt) -> Sentence {
+  require melt.fits(sentence)
+  claim is_one_melt(sentence, melt, result)
+
+  // A day can't pass for free, so no hotel stays open forever.
+  claim letter_count(result) < letter_count(sentence)
+
+  var words: Sentence = sentence
+  match melt {
+    :letter(word, at) if sentence[word].size > 1 => _ = words[word].remove(at)
+    else => _ = words.remove(melt.word_index())
+  }
+
+  words
+}
+
+// Nothing is reordered: a melt leaves one gap in the letters, and those on either side close up.
+pub proof fn nothing_is_reordered(before: [Word], melt: Melt, after: [Word]) {
+  require is_one_melt(before, melt, after)
+
+  spec gap = melt.span(before)
+  claim letters_of(after) == letters_of(before)[..gap.0] + letters_of(before)[gap.1..]
+
+  index = melt.word_index()
+  letters_split(before, index)
+  if after.size == before.size {
+    letters_split(after, index)
+    prove after[..index] == before[..index]
+    prove after[index + 1..] == before[index + 1..]
+  }
+}
+
+proof fn letters_split(sentence: [Word], index: Size) {
+  require index < sentence.size
+
+  spec earlier = sentence[..index]
+  spec later = sentence[index + 1..]
+  claim letters_of(sentence) == letters_of(earlier) + sentence[index] + letters_of(later)
+  claim letters_of(earlier).size == earlier.sum(word => word.size)
+
+  prove sentence == earlier + [sentence[index]] + later
+  letters_are_counted(earlier)
+}
+
+proof fn letters_are_counted(sentence: [Word]) {
+  claim letters_of(sentence).size == sentence.sum(word => word.size)
+
+  if sentence.size > 0 { letters_are_counted(sentence[1..]) }
+}
+
+// Reads words in either case. Returns none if there's anything but the letters A to Z and spaces.
+pub fn parse(text: Str) -> Sentence? {
+  var words = Sentence()
+  for spelling in text.upper_ascii().words() {
+    var letters = List<Letter>()
+    for byte in spelling.bytes { letters.push(try Letter.of(byte)) }
+    words.push(try Word.of(letters))
+  }
+
+  words
+}
+
+// For a sentence that's written in the source.
+pub fn carved(text: Str) -> Sentence { parse(text) else panic("only A to Z can be carved") }
+
+pub fn spell(letters: [Letter]) -> Text {
+  var text = ""
+  for letter in letters { text.push(letter) }
+  text
+}
+
+pub fn written(sentence: [Word]) -> Text { sentence.map(word => spell(word)).join(" ") }

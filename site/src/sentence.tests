@@ -1,0 +1,31 @@
+fn after(text: Str, melt: Melt) -> Text { written(melted(carved(text), melt)) }
+
+expect after("THE STRANGER SPLAYS", :letter(2, 0)) == "THE STRANGER PLAYS"
+expect after("THE STRANGER SPLAYS", :letter(1, 7)) == "THE STRANGE SPLAYS"
+expect after("THE STRANGER SPLAYS", :word(1)) == "THE SPLAYS"
+
+test "a word's only letter takes the word with it" {
+  expect after("I SING", :letter(0, 0)) == "SING"
+  expect after("I", :letter(0, 0)) == ""
+}
+
+test "a melt fits only what's there" {
+  sentence = carved("WE GO")
+  expect Melt.letter(1, 1).fits(sentence) and Melt.word(1).fits(sentence)
+  expect not Melt.letter(1, 2).fits(sentence) and not Melt.word(2).fits(sentence)
+}
+
+test "only letters and spaces are read" {
+  expect parse("  the Ice\tmelts ").map(words => written(words)) == "THE ICE MELTS"
+  expect parse(each("ICE MELTS.", "CAFÉ", "4 CATS", "IT'S")) is none
+}
+
+test "a melt cuts its span out of the letters, and reorders none" (sentence: Sentence) {
+  letters = written(sentence).replace(" ", "")
+  for index, word in sentence {
+    for melt in [Melt.word(index), Melt.letter(index, 0), Melt.letter(index, word.size - 1)] {
+      (from, to) = melt.span(sentence)
+      expect written(melted(sentence, melt)).replace(" ", "") == letters[..from] + letters[to..]
+    }
+  }
+}
