@@ -13,13 +13,13 @@ pub type Amount = one | one_or_mass | several | any_amount
 // SING is the base, SINGS the third and SANG the past. The rest are forms that only BE has.
 pub type Form = base | third | past | be | am | are | was | were
 
-// What follows a verb: nothing, an object, an adjective, or a place.
-pub type Complement = nothing | object | quality | place
+// What follows a verb. A predicate follows BE, and is a noun, an adjective or a place.
+pub type Complement = nothing | object | quality | predicate
 
 pub type Role =
   | determiner(Amount)
-  | adjective
-  | modifier  // A noun that can describe another, as in ICE HOTEL.
+  | adjective  // This is its role after a verb, as in SHE IS COLD.
+  | modifier   // A word before a noun, which is an adjective or a noun such as ICE in ICE HOTEL.
   | noun(Number)
   | subject_pronoun(Person)
   | object_pronoun
@@ -32,6 +32,7 @@ pub type Role =
   | preposition
   | coordinator  // AND or BUT, after which a second verb can share the subject.
   | subordinator
+  | pairing  // AND between two nouns.
 
 // These are I, SHE and WE. A verb treats YOU as it does WE.
 pub type Person = first | third | plural
@@ -72,6 +73,7 @@ const uninflected: List<(Role, Str)> = [
   (:preposition, "ABOUT ABOVE ACROSS AFTER AGAINST ALONG AMID AMONG AROUND AT BEFORE BEHIND BELOW"),
   (:preposition, "BENEATH BESIDE BEYOND BY DOWN FOR FROM IN INSIDE INTO LIKE NEAR OF OFF ON ONTO"),
   (:preposition, "OVER PAST ROUND THROUGH TILL TO TOWARD UNDER UNTIL UP UPON WITH WITHIN WITHOUT"),
+  (:pairing, "AND"),
   (:coordinator, "AND BUT OR YET"),
   (:subordinator, "AFTER AS BECAUSE BEFORE IF SINCE SO THOUGH TILL UNLESS UNTIL WHEN WHERE WHILE"),
 ]
@@ -108,12 +110,7 @@ fn build_lexicon() -> Lexicon {
   add_verbs(edit words, "{intransitive_verbs} {either_verbs}", :nothing)
   add_verbs(edit words, "{transitive_verbs} {either_verbs}", :object)
   add_verbs(edit words, linking_verbs, :quality)
-  for (form, spelling) in forms_of_be {
-    for complement in [Complement.object, Complement.quality, Complement.place] {
-      add(edit words, spelling, :verb(form, complement))
-    }
-  }
-
+  for (form, spelling) in forms_of_be { add(edit words, spelling, :verb(form, :predicate)) }
   words
 }
 
@@ -138,5 +135,7 @@ fn add_verbs(edit words: Lexicon, list: Str, complement: Complement) {
 
 fn add(edit words: Lexicon, spelling: Str, role: Role) {
   edit known = words.get_or_insert(spelling, [])
-  if not known.has(role) { known.push(role) }
+  if known.has(role) { return }
+  known.push(role)
+  if role == :adjective { add(edit words, spelling, :modifier) }
 }
