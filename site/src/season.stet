@@ -1,0 +1,145 @@
+// One spring at one hotel: every sentence that it has displayed, and the melts between them.
+//
+// Only this file can make or change a Season, so whatever holds one holds a real sequence of melts.
+// That's why the player's game, their best and the advertised record are all Seasons.
+import ./judge { Fault, find_fault, reads_properly }
+import ./sentence { Melt, Sentence, Word, is_one_melt, melted }
+import ./weather { Forecast, Weather }
+
+pub type Refusal = not_there | shaded | unreadable(Fault)
+
+pub type Season {
+  pub readonly forecast: Forecast,
+  pub readonly lines: List<Sentence>,
+  pub readonly melts: List<Melt>,
+}
+  claim @lines.size == @melts.size + 1
+  // Every sentence over the door has read properly.
+  claim every line in @lines { reads_properly(line) }
+  // Each day took exactly one letter or one word, from where its weather allowed.
+  claim every i in 0..@melts.size { is_one_melt(@lines[i], @melts[i], @lines[i + 1]) }
+  claim every i in 0..@melts.size {
+    @forecast.on(i + 1).reaches(@melts[i].word_index(), @lines[i].size)
+  }
+
+// Fails with the sentence's fault, if it has one.
+pub fn Season.open(opening: Sentence, forecast: Forecast) -> Season {
+  claim succeeds == reads_properly(opening)
+  claim if succeeds { result.lines == [opening] and result.forecast == forecast }
+
+  if find_fault(opening) is some(fault) { fail fault }
+  Season { forecast, lines: [opening], melts: [] }
+}
+
+// Today's number, which is also how many days the hotel has been open.
+pub fn Season.day(self) -> Int { @lines.size }
+
+pub fn Season.sentence(self) -> read Sentence { @lines[@melts.size] }
+
+pub fn Season.weather(self) -> Weather { @forecast.on(@day()) }
+
+pub spec fn is_allowed(sentence: [Word], weather: Weather, melt: Melt) -> Bool {
+  melt.fits(sentence)
+    and weather.reaches(melt.word_index(), sentence.size)
+    and reads_properly(melted(sentence, melt))
+}
+
+pub fn refusal(sentence: [Word], weather: Weather, melt: Melt) -> Refusal? {
+  claim (result is none) == is_allowed(sentence, weather, melt)
+  claim if result is some(:shaded) { not weather.reaches(melt.word_index(), sentence.size) }
+  claim if result is some(:unreadable(fault)) {
+    melt.fits(sentence) and fault.is_true_of(melted(sentence, melt))
+  }
+
+  if not melt.fits(sentence) { return :not_there }
+  if not weather.reaches(melt.word_index(), sentence.size) { return :shaded }
+  :unreadable(try find_fault(melted(sentence, melt)))
+}
+
+// Moves on by a day, or returns why not.
+pub fn Season.melt(edit self, melt: Melt) -> Refusal? {
+  claim (result is none) == is_allowed(old @sentence(), old @weather(), melt)
+  claim if result is none {
+    @melts == old @melts + [melt] and @lines[..@melts.size] == old @lines
+  } else {
+    identical(self, old self)
+  }
+
+  claim @forecast == old @forecast
+
+  if refusal(@sentence(), @weather(), melt) is some(reason) { return reason }
+  next = melted(@sentence(), melt)
+  @lines.push(next)
+  @melts.push(melt)
+  none
+}
+
+// The same season as it stood on an earlier day.
+pub fn Season.back_to(self, day: Int) -> Season {
+  require 1 <= day <= @day()
+  claim result.lines == @lines[..day] and result.forecast == @forecast
+
+  Season { forecast: @forecast, lines: @lines[..day], melts: @melts[..day - 1] }
+}
+
+// Plays melts that aren't trusted, such as saved ones, up to the first that's refused.
+pub fn Season.after(self, melts: [Melt]) -> Season {
+  claim result.continues(self)
+
+  var season = self
+  for melt in melts {
+    invariant season.continues(self)
+
+    if season.melt(melt) is not none { break }
+  }
+
+  season
+}
+
+pub spec fn Season.continues(self, earlier: Season) -> Bool {
+  @forecast == earlier.forecast
+    and @lines.size >= earlier.lines.size
+    and @lines[..earlier.lines.size] == earlier.lines
+}
+
+pub fn allowed_melts(sentence: [Word], weather: Weather) -> List<Melt> {
+  claim every melt: Melt { result.has(melt) == is_allowed(sentence, weather, melt) }
+
+  all_melts(sentence).filter(melt => refusal(sentence, weather, melt) is none)
+}
+
+fn all_melts(sentence: [Word]) -> List<Melt> {
+  claim every melt: Melt {
+    if melt.fits(sentence) { result.has(melt) }
+  } by {
+    if melt is :word(word) { prove result.has(:word(word)) }
+    if melt is :letter(word, at) {
+      prove result.has(:word(word)) and result.has(:letter(word, at))
+    }
+  }
+
+  var melts = List<Melt>()
+  for index, word in sentence {
+    invariant every earlier in 0..index {
+      melts.has(:word(earlier))
+        and every at in 0..sentence[earlier].size { melts.has(:letter(earlier, at)) }
+    }
+
+    letters = List.filled_by(word.size, at => Melt.letter(index, at))
+    prove every at in 0..word.size {
+      letters[at] == :letter(index, at) and letters.has(:letter(index, at))
+    }
+
+    melts.extend(letters)
+    melts.push(:word(index))
+  }
+
+  melts
+}
+
+// Something has to melt every day, so the hotel closes on the day when nothing can.
+pub fn Season.is_over(self) -> Bool {
+  claim result == every melt: Melt { not is_allowed(@sentence(), @weather(), melt) }
+
+  allowed_melts(@sentence(), @weather()).is_empty()
+}
