@@ -31,6 +31,7 @@ pub fn Reading.is_complete(self) -> Bool { @step is :after_object | :after_claus
 // Goes on by one word in the given role. Returns none if that can't come next.
 pub fn Reading.follow(self, role: Role) -> Reading? {
   match (@step, role) {
+    (:start, :interjection) => self
     (:start, :verb(_, _) | :early_adverb) => @in_verb(role)
     (:after_coordinator, :verb(_, _) | :early_adverb | :modal) => @in_verb(role)
     (:start | :after_coordinator, _) => @in_phrase(:subject, role)

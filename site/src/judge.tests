@@ -18,6 +18,7 @@ test "these read properly" {
       "SING",
       "NEVER EAT YELLOW SNOW",
       "BE BRAVE",
+      "ALAS THE ICE MELTS",
       "I AM AN OLD OWL",
       "YOU WERE NOT HERE",
       "SNOW FALLS",

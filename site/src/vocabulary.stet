@@ -29,6 +29,7 @@ pub type Role =
   | early_adverb  // One that can come before the verb, such as NEVER.
   | place_adverb
   | negation
+  | interjection
   | preposition
   | coordinator  // AND or BUT, after which a second verb can share the subject.
   | subordinator
@@ -58,21 +59,22 @@ const uninflected: List<(Role, Str)> = [
   (:determiner(:any_amount), "ANY HER HIS ITS MY NO OUR SOME THE THEIR THY YOUR"),
   (:modifier, "EVENING GLASS ICE MORNING NIGHT PAPER RIVER SEA SNOW SPRING STONE SUMMER WINTER"),
   (:subject_pronoun(:first), "I"),
-  (:subject_pronoun(:third), "HE SHE IT THAT THIS EVERYONE NOBODY NOTHING SOMEONE SOMETHING"),
+  (:subject_pronoun(:third), "HE SHE IT THAT THIS EVERYONE NOBODY NOTHING SOMEONE SOMETHING WHAT"),
   (:subject_pronoun(:plural), "WE YOU THEY THESE THOSE ALL BOTH FEW MANY NONE SOME"),
   (:object_pronoun, "ME YOU THEE HIM HER IT US THEM THAT THIS THESE THOSE ALL BOTH MANY NONE SOME"),
-  (:object_pronoun, "EVERYONE NOBODY NOTHING SOMEONE SOMETHING HERS OURS THEIRS YOURS"),
+  (:object_pronoun, "EVERYONE NOBODY NOTHING SOMEONE SOMETHING HERS OURS THEIRS YOURS WHAT"),
   (:verb(:base, :object), "DO HAVE"),
-  (:verb(:third, :object), "DOES HAS"),
+  (:verb(:third, :object), "DOES HAS HATH"),
   (:verb(:past, :object), "DID HAD"),
   (:modal, "CAN CANNOT COULD DID MAY MIGHT MUST SHALL SHOULD WILL WOULD"),
   (:early_adverb, "ALMOST ALSO ALWAYS BARELY CLEARLY DEARLY EVEN EVER GENTLY GLADLY JUST NEARLY"),
   (:early_adverb, "NEVER NOW OFTEN ONCE ONLY QUIETLY RARELY REALLY SLOWLY SOFTLY SOON STILL THEN"),
   (:place_adverb, "ALONE AWAY BACK DOWN HERE HOME INSIDE NEARBY OUT OUTSIDE OVER THERE UP"),
   (:negation, "NOT"),
+  (:interjection, "AH ALAS HA HI HO LO O OH OW"),
   (:preposition, "ABOUT ABOVE ACROSS AFTER AGAINST ALONG AMID AMONG AROUND AT BEFORE BEHIND BELOW"),
-  (:preposition, "BENEATH BESIDE BEYOND BY DOWN FOR FROM IN INSIDE INTO LIKE NEAR OF OFF ON ONTO"),
-  (:preposition, "OVER PAST ROUND THROUGH TILL TO TOWARD UNDER UNTIL UP UPON WITH WITHIN WITHOUT"),
+  (:preposition, "BENEATH BESIDE BEYOND BY DOWN ERE FOR FROM IN INSIDE INTO LIKE NEAR OF OFF ON"),
+  (:preposition, "ONTO OVER PAST THROUGH TILL TO TOWARD UNDER UNTIL UP UPON WITH WITHIN WITHOUT"),
   (:pairing, "AND"),
   (:coordinator, "AND BUT OR YET"),
   (:subordinator, "AFTER AS BECAUSE BEFORE IF SINCE SO THOUGH TILL UNLESS UNTIL WHEN WHERE WHILE"),

@@ -1,0 +1,43 @@
+// The hotels that there are to keep open.
+import ./search { longest_from }
+import ./season { Season }
+import ./sentence { Melt, Sentence, carved }
+import ./weather { Forecast }
+
+// A hotel holds its record as a whole season, and its own sentence and weather are read from that.
+// So the record can't be a bare number, or belong to some other sentence.
+pub data Hotel { name: Text, record: Season }
+
+pub fn Hotel.opening(self) -> Season {
+  claim result.day() == 1 and @record.continues(result)
+
+  @record.back_to(1)
+}
+
+// A hotel that hasn't been checked yet. Its melts are only a proposal for a record.
+data Plan { name: Text, sentence: Sentence, forecast: Forecast, melts: List<Melt> }
+
+// The searches for these are run when the page is built.
+const plans: List<Plan> = [
+  plan("The Stranger’s Rest", "THE STRANGER SPLAYS THE STRINGS", "--R--L-"),
+  plan("Plover Lodge", "THESE GOLD PLOVERS NEVER SWING THERE", "L-RR-L-"),
+  plan("The Bestiary", "FOUR COLD BEASTS FEAST THERE", "-R--L-R"),
+  plan("The Brandy House", "THE WAITERS STRAINED BRANDY NEAR THE HEARTHS", "R-L-RRL"),
+  plan("The Winter Palace", "THE PRINCESS NEVER BRAIDED YOUR BEARDS", "RRL-RLL"),
+  plan("The Haunted Granary", "THE GHOSTS PLANTED WHEAT FOR YOUR CRANES", "-RR-LL-"),
+  plan("The Grand Observatory", "MANY SPARKLING PLANETS STARTLED YOUR FRIENDS", "LLR-LRL"),
+]
+
+fn plan(name: Str, text: Str, symbols: Str) -> Plan {
+  (sentence, forecast) = (carved(text), Forecast(symbols))
+  Plan { name, sentence, forecast, melts: longest_from(opened(sentence, forecast)).melts }
+}
+
+// Each record is played through by the rules before it's advertised.
+pub fn all() -> List<Hotel> {
+  plans.map(it => Hotel { name: it.name, record: opened(it.sentence, it.forecast).after(it.melts) })
+}
+
+fn opened(sentence: Sentence, forecast: Forecast) -> Season {
+  Season.open(sentence, forecast) catch _ { panic("a built-in sentence has to read properly") }
+}

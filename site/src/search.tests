@@ -1,0 +1,42 @@
+import ./hotels
+import ./sentence { carved, written }
+import ./weather { Forecast }
+
+fn best_poem(text: Str, forecast: Str) -> List<Text> {
+  longest_from(Season.open(carved(text), Forecast(forecast))).lines.map(line => written(line))
+}
+
+// Tries every letter and word of every sentence that can be reached, with no shortcuts.
+fn last_possible_day(opening: Season) -> Int {
+  var seasons: List<Season> = [opening]
+  loop {
+    var next = Map<Text, Season>()
+    for season in seasons {
+      for index, word in season.sentence() {
+        for at in 0..=word.size {
+          later = season.after([if at < word.size { :letter(index, at) } else { :word(index) }])
+          if later.day() > season.day() { next[written(later.sentence())] = later }
+        }
+      }
+    }
+
+    if next.size == 0 { return seasons[0].day() }
+    seasons = next.values()
+  }
+}
+
+test "a word's lifetime is its longest ladder" {
+  var lifetimes = Lifetimes()
+  expect carved("STARTLING STRING MY").map(word => lifetime(word, edit lifetimes)) == [9, 6, 1]
+}
+
+test "the search plans for the weather" {
+  expect best_poem("SHE SPLAYS", "RLR") == ["SHE SPLAYS", "SHE PLAYS", "HE PLAYS", "HE PAYS"]
+  expect best_poem("SHE SPLAYS", "--L") == ["SHE SPLAYS", "SHE PLAYS", "SHE PAYS", "HE PAYS"]
+}
+
+test "no season beats a hotel's record" {
+  hotel = hotels.all()[each(0..hotels.all().size)]
+  expect hotel.record.day() == last_possible_day(hotel.opening())
+  expect hotel.record.is_over()
+}
