@@ -9,6 +9,14 @@ pub type Fault =
   | misplaced(word: Size, before: List<Reading>)
   | unfinished(before: List<Reading>)
 
+// An unfinished sentence has no one word to blame.
+pub fn Fault.word_index(self) -> Size? {
+  match self {
+    :unknown(word) | :misplaced(word, _) => word
+    :unfinished(_) => none
+  }
+}
+
 // Every way to read these words as the start of a sentence.
 pub spec fn readings_of(words: [Word]) -> List<Reading> {
   if words.is_empty() { return [Reading {}] }

@@ -1,0 +1,82 @@
+// Puts a sentence's fault into words.
+import ./grammar { Reading, Step }
+import ./judge { Fault, is_wrong_article }
+import ./sentence { Word, spell }
+import ./vocabulary { roles, takes_an }
+
+pub fn explain(fault: Fault, sentence: [Word]) -> Text {
+  require if fault.word_index() is some(at) { at < sentence.size }
+
+  // A refusal names the unknown word, or the place where the grammar failed.
+  claim if fault is :unknown(at) { result.starts_with("{spell(sentence[at])} isn’t a word") }
+  claim if fault is :misplaced(at, _) {
+    result.starts_with("The grammar fails at {spell(sentence[at])}:")
+  }
+
+  claim if fault is :unfinished(_) and sentence.size > 0 {
+    result.starts_with("The grammar fails at the end:")
+  }
+
+  match fault {
+    :unknown(at) => "{spell(sentence[at])} isn’t a word that the hotel knows."
+    :misplaced(at, readings) => "The grammar fails at {spell(sentence[at])}: {reason(sentence[..at], readings, sentence[at])}."
+    :unfinished(_) if sentence.is_empty() => "There has to be something over the door."
+    :unfinished(readings) => "The grammar fails at the end: {need(sentence, readings)}."
+  }
+}
+
+// Why `word` can't follow `earlier`. A near miss gets a more exact reason than what was needed.
+fn reason(earlier: [Word], readings: [Reading], word: Word) -> Text {
+  if earlier.last() is some(article) and is_wrong_article(article, word) {
+    return if takes_an(word) { "it takes AN, not A" } else { "it takes A, not AN" }
+  }
+
+  is_verb = roles(word).any(role => role is :verb(_, _))
+  is_noun = roles(word).any(role => role is :noun(_))
+  for reading in readings {
+    match reading.step {
+      :start if is_verb and not is_noun => return "it has no subject"
+      :after_subject | :verb | :after_coordinator if is_verb => return disagreement(reading)
+      :noun(_, some(_)) if is_noun => return "it doesn’t go with {last_determiner(earlier)}"
+      :start | :phrase(_) | :noun(_, none) | :predicate if is_noun =>
+        return "it needs a word such as THE before it"
+      else => continue
+    }
+  }
+
+  need(earlier, readings)
+}
+
+fn disagreement(reading: Reading) -> Str {
+  if reading.subject is none {
+    "the verb has to be in its plain form"
+  } else {
+    "it doesn’t agree with its subject"
+  }
+}
+
+fn last_determiner(words: [Word]) -> Text {
+  found = words.last_where(word => roles(word).any(role => role is :determiner(_)))
+  spell(found else panic("a reading had a determiner, so a word did"))
+}
+
+fn need(earlier: [Word], readings: [Reading]) -> Text {
+  last = earlier.last() else return "a sentence can’t start with it"
+  var wants = List<Str>()
+  for reading in readings {
+    if not wants.has(wanted(reading.step)) { wants.push(wanted(reading.step)) }
+  }
+
+  "{spell(last)} needs {wants.join(" or ")} after it"
+}
+
+table wanted(step: Step) -> Str {
+  :start or :after_coordinator   => "a subject or a verb"
+  :phrase(:subject)              => "a subject"
+  :phrase(:object)               => "an object"
+  :phrase(_) or :noun(_, _)      => "a noun"
+  :after_subject or :verb        => "a verb"
+  :quality                       => "an adjective"
+  :predicate                     => "a description"
+  :after_object or :after_clause => "a joining word"
+}

@@ -1,0 +1,29 @@
+import ./judge { find_fault }
+import ./sentence { carved }
+
+fn why(text: Str) -> Text {
+  sentence = carved(text)
+  fault = find_fault(sentence) else return "It reads."
+  explain(fault, sentence).trim_prefix("The grammar fails at ")
+}
+
+expect why("THE STRANGR SPLAYS") == "STRANGR isn’t a word that the hotel knows."
+expect why("") == "There has to be something over the door."
+expect why("THE OWLS SINGS") == "SINGS: it doesn’t agree with its subject."
+expect why("SHE MUST SINGS") == "SINGS: the verb has to be in its plain form."
+expect why("SANG") == "SANG: it has no subject."
+expect why("OF SNOW") == "OF: a sentence can’t start with it."
+expect why("A OWL SINGS") == "OWL: it takes AN, not A."
+expect why("AN CAT SINGS") == "CAT: it takes A, not AN."
+expect why("THE KING BRINGS FOUR OLD CAT") == "CAT: it doesn’t go with FOUR."
+expect why("OWL SINGS") == "OWL: it needs a word such as THE before it."
+expect why("THE SPLAYS") == "SPLAYS: THE needs a noun after it."
+expect why("WE ARRIVE THE HOTEL") == "THE: ARRIVE needs a joining word after it."
+expect why("WE BRING") == "the end: BRING needs an object after it."
+expect why("THE STRANGER") == "the end: STRANGER needs a noun or a verb after it."
+
+test "any jumble of words is explained" (picks: List<u8>) {
+  words =
+    "A AN THE FOUR OLD ICE OWL OWLS I HER IS SING SINGS CAN NOT AND IF IN NOW O ZZ".words().list()
+  expect why(picks.map(pick => words[pick % words.size]).join(" ")).ends_with(".")
+}
