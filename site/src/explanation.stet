@@ -56,7 +56,7 @@ fn disagreement(reading: Reading) -> Str {
 }
 
 fn last_determiner(words: [Word]) -> Text {
-  found = words.last_where(word => roles(word).any(role => role is :determiner(_)))
+  found: read Word? = words.last_where(word => roles(word).any(role => role is :determiner(_)))
   spell(found else panic("a reading had a determiner, so a word did"))
 }
 
