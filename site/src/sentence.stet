@@ -119,3 +119,13 @@ pub fn spell(letters: [Letter]) -> Text {
 }
 
 pub fn written(sentence: [Word]) -> Text { sentence.map(word => spell(word)).join(" ") }
+
+pub fn Melt.describe(self, sentence: [Word]) -> Text {
+  require @fits(sentence)
+
+  word = sentence[@word_index()]
+  match self {
+    :letter(_, at) => "{Char(word[at])}, letter {at + 1} of {spell(word)}"
+    :word(_) => "the word {spell(word)}"
+  }
+}

@@ -11,9 +11,10 @@ PITCH PLAN PLAY PLOW POINT POKE POP POUND POUR PREACH PRESS PRINT PRY PULL PUSH 
 REACH READ/READ REEL REMEMBER REST RETURN RHYME RIDE/RODE RING/RANG RIP ROAST ROCK ROLL ROW RULE
 RUN/RAN RUSH SAIL SCATTER SCORE SCRATCH SEARCH SEE/SAW SELL/SOLD SERVE SETTLE SEW SHAKE/SHOOK SHARE
 SHATTER SHAVE SHIFT SHOOT/SHOT SHOW SHRINK/SHRANK SHUT/SHUT SIGN SING/SANG SINK/SANK SIP SKIP
-SLIDE/SLID SLOW SMASH SMELL SMOKE SNAP SOAK SPARK SPEAK/SPOKE SPELL SPILL SPIN/SPUN SPIT/SPAT
-SPLASH SPLAY SPLIT/SPLIT SPOIL SPRAY SPREAD/SPREAD SPY STALK STAMP START STARVE STEAL/STOLE STEAM
-STEER STEW STICK/STUCK STING/STUNG STIR STOP STRAIN STRETCH STRIKE/STRUCK STUDY SWALLOW SWEAR/SWORE
-SWEEP/SWEPT SWELL SWIG SWING/SWUNG SWITCH TASTE TEACH/TAUGHT TEAR/TORE THAW TILT TIP TIRE TOSS
-TOUCH TOUR TRADE TRAIL TRAIN TRY TUG TUNE TURN TWIST VISIT WAG WAKE/WOKE WALK WARM WARN WASH WASTE
-WATCH WAVE WEAVE/WOVE WED/WED WHISPER WHISTLE WIN/WON WIND/WOUND WORRY WRITE/WROTE YIELD
+SLAY/SLEW SLIDE/SLID SLOW SMASH SMELL SMOKE SNAP SOAK SPARK SPEAK/SPOKE SPELL SPILL SPIN/SPUN
+SPIT/SPAT SPLASH SPLAY SPLIT/SPLIT SPOIL SPRAY SPREAD/SPREAD SPY STALK STAMP START STARVE
+STEAL/STOLE STEAM STEER STEW STICK/STUCK STING/STUNG STIR STOP STRAIN STRETCH STRIKE/STRUCK STUDY
+SWALLOW SWEAR/SWORE SWEEP/SWEPT SWELL SWIG SWING/SWUNG SWITCH TASTE TEACH/TAUGHT TEAR/TORE THAW
+TILT TIP TIRE TOSS TOUCH TOUR TRADE TRAIL TRAIN TRY TUG TUNE TURN TWIST VISIT WAG WAKE/WOKE WALK
+WARM WARN WASH WASTE WATCH WAVE WEAVE/WOVE WED/WED WHISPER WHISTLE WIN/WON WIND/WOUND WORRY
+WRITE/WROTE YIELD

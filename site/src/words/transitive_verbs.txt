@@ -9,8 +9,7 @@ LIKE LINE LIST LOAD LOCK LOVE LOWER MAKE/MADE MARK MASK MEND MIND MOP NAME NEED 
 PAIN PAN PARE PAT PET PIN PITY PLACE PLANE PLANT PLATE PLEASE PLOT PLUCK PLY POT PRAISE PRICE PRIZE
 PUT/PUT RAID RAISE RAKE RAM RATE REAP RENT RID/RID RIG RIM ROB RUB RUIN SACK SAP SATE SAVE SAY/SAID
 SCALD SCARE SCOLD SCRAPE SEAL SEAT SEEK/SOUGHT SEND/SENT SET/SET SHADE SHAPE SHED/SHED SHOVE SLAP
-SLAY/SLEW SLICE SLING/SLUNG SNARE SOLVE SORT SOW SPARE SPAY SPEAR SPEND/SPENT SPICE SPLICE SPOT
-STACK STAIN STARTLE STASH STATE STOCK STORE STRAND STRANGLE STRAP STRING/STRUNG STRIP STROKE SUE
-SUIT TAKE/TOOK TAME TAN TAP TAPE TAR TEASE TELL/TOLD TEND TEST THANK THROW/THREW TIE TOAST TOW
-TRACE TRACK TRAP TREAT TRICK TRIM TRUST USE WANT WATER WEAR/WORE WEED WHET WHIP WING WRAP
-WRING/WRUNG
+SLICE SLING/SLUNG SNARE SOLVE SORT SOW SPARE SPAY SPEAR SPEND/SPENT SPICE SPLICE SPOT STACK STAIN
+STARTLE STASH STATE STOCK STORE STRAND STRANGLE STRAP STRING/STRUNG STRIP STROKE SUE SUIT TAKE/TOOK
+TAME TAN TAP TAPE TAR TEASE TELL/TOLD TEND TEST THANK THROW/THREW TIE TOAST TOW TRACE TRACK TRAP
+TREAT TRICK TRIM TRUST USE WANT WATER WEAR/WORE WEED WHET WHIP WING WRAP WRING/WRUNG

@@ -1,0 +1,58 @@
+// The front desk, which says how the day stands.
+import ../explanation { explain }
+import ../game
+import ../judge { Fault }
+import ../season { Refusal }
+import ../sentence { Melt, Sentence, melted, spell, written }
+import ../weather { Weather }
+
+table advice(weather: Weather) -> Str {
+  :cloud     => "It’s cloudy, so anything may melt."
+  :left_sun  => "The sun is on the left, so only the first half can melt."
+  :right_sun => "The sun is on the right, so only the last half can melt."
+}
+
+pub view Desk() {
+  <div class="desk" role="status">
+    match game.notice {
+      :quiet => <Today/>
+      :refused(melt, refusal) => <Refused melt={melt} refusal={refusal}/>
+    }
+  </div>
+}
+
+view Today() {
+  <p class="line">{written(game.season.sentence())}</p>
+  <p class="note">
+    if game.season.day() == 1 {
+      "Pick a letter to melt it, or the icicles under a word to melt it all. "
+    }
+    {advice(game.season.weather())}
+  </p>
+}
+
+view Refused(melt: Melt, refusal: Refusal) {
+  today = game.season.sentence()
+
+  if not melt.fits(today) { return }
+  if refusal is :unreadable(fault) {
+    <Faulty words={melted(today, melt)} fault={fault}/>
+  } else {
+    <p class="line">{written(today)}</p>
+    <p class="note refusal">
+      "{spell(today[melt.word_index()])} is in the shade. {advice(game.season.weather())}"
+    </p>
+  }
+}
+
+// A sentence that doesn't read, with a mark on the place where it goes wrong.
+pub view Faulty(words: Sentence, fault: Fault) {
+  <p class="line">
+    for index, word in words key index {
+      if index > 0 { " " }
+      if fault.word_index() == index { <mark>{spell(word)}</mark> } else { {spell(word)} }
+    }
+    if fault is :unfinished(_) { " " <mark>"…"</mark> }
+  </p>
+  <p class="note refusal">{explain(fault, words)}</p>
+}

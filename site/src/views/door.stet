@@ -1,0 +1,86 @@
+// The canvas, and over it an unseen button for each piece of ice.
+import browser
+import ../game
+import ../scene/carving { Carving, Goal, Marks, goals_for }
+import ../scene/layout
+import ../scene/scene { draw_scene }
+import ../sentence { Melt }
+
+// style.css changes its layout at the same width.
+const narrow_query = "(max-width: 760px)"
+
+var is_narrow = Window.matches_media(narrow_query)
+
+// The piece that the pointer is on, by its name in `goals`.
+var pointed: Melt? = none
+
+live stage = if @is_narrow { layout.narrow } else { layout.wide }
+live goals = goals_for(game.season, @stage.panel)
+
+live marks = Marks {
+  pointed: if @pointed is some(name) { @goals.get(name)?.melt } else { none },
+  blamed: if game.notice is :refused(melt, _) { melt.word_index() } else { none },
+}
+
+task follow_window {
+  loop {
+    await Window.wait_for(["resize"])
+    @is_narrow = Window.matches_media(narrow_query)
+  }
+}
+
+fn animate(canvas: HTMLCanvasElement) {
+  pen = canvas.get_context("2d") else return
+  var carving = Carving {}, last_frame = await Window.next_frame()
+  loop {
+    now = await Window.next_frame()
+    seconds = (now - last_frame) / 1000.0
+    last_frame = now
+    carving.advance(@goals, @marks, seconds, @stage.height)
+    scale = fit_to_screen(canvas)
+    pen.set_transform(scale, 0, 0, scale, 0, 0)
+    draw_scene(pen, @stage, carving, now / 1000.0)
+  }
+}
+
+// Gives the canvas a pixel for each of the screen's, and returns how many make one unit of the
+// stage.
+fn fit_to_screen(canvas: HTMLCanvasElement) -> F64 {
+  scale = F64(canvas.client_width) * min(window.device_pixel_ratio, 2.0) / @stage.width
+  width = (@stage.width * scale).to_int_clamped(1, 8192)
+  height = (@stage.height * scale).to_int_clamped(1, 8192)
+  if canvas.width != width { canvas.width = width }
+  if canvas.height != height { canvas.height = height }
+  scale
+}
+
+pub view Door() {
+  <div class="door" style.aspect-ratio="{@stage.width} / {@stage.height}">
+    <canvas
+      role="img"
+      aria-label="Over the door: {sentence.written(game.season.sentence())}"
+      on.mount={await animate(element)}
+    ></canvas>
+    if not game.is_closed {
+      <div class="pieces" role="group" aria-label="The sentence">
+        for name, goal in @goals { <PieceButton name={name} goal={goal}/> }
+      </div>
+    }
+  </div>
+}
+
+view PieceButton(name: Melt, goal: Goal) {
+  <button
+    class="plain"
+    class.shaded={goal.is_shaded}
+    aria-label="Melt {goal.label}"
+    style.left="{100.0 * goal.area.x / @stage.width}%"
+    style.top="{100.0 * goal.area.y / @stage.height}%"
+    style.width="{100.0 * goal.area.width / @stage.width}%"
+    style.height="{100.0 * goal.area.height / @stage.height}%"
+    on.pointerenter={if not event.touch { @pointed = name }}
+    on.pointerleave={@pointed = none}
+    // The second click of a double click would land on whichever letter slid under the pointer.
+    on.click={if event.click_count < 2 { game.melt(goal.melt) }}
+  ></button>
+}
