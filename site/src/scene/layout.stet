@@ -10,18 +10,23 @@ pub fn Area.bottom(self) -> F64 { @y + @height }
 pub fn Area.center_x(self) -> F64 { @x + @width / 2.0 }
 
 // The picture, in its own units, and the panel over the door where the sentence goes.
-pub data Stage { width: F64, height: F64, panel: Area }
+pub data Stage { width: F64, height: F64, ground: F64, panel: Area }
+
+// How many things go across the stage, if there's one for each `spacing` of its width.
+pub fn Stage.how_many(self, spacing: F64) -> Int { (@width / spacing).to_int_clamped(1, 1000) }
 
 pub const wide = Stage {
   width: 1200.0,
   height: 530.0,
+  ground: 462.0,
   panel: Area { x: 70.0, y: 205.0, width: 1060.0, height: 128.0 },
 }
 
 pub const narrow = Stage {
   width: 400.0,
-  height: 530.0,
-  panel: Area { x: 22.0, y: 122.0, width: 356.0, height: 290.0 },
+  height: 520.0,
+  ground: 486.0,
+  panel: Area { x: 22.0, y: 112.0, width: 356.0, height: 284.0 },
 }
 
 // These are in the alphabet's units, which are scaled until the sentence fits.

@@ -3,6 +3,7 @@ import browser
 import ../game
 import ../scene/carving { Carving, Goal, Marks, goals_for }
 import ../scene/layout
+import ../scene/outlook { outlook_for }
 import ../scene/scene { draw_scene }
 import ../sentence { Melt }
 
@@ -16,6 +17,8 @@ var pointed: Melt? = none
 
 live stage = if @is_narrow { layout.narrow } else { layout.wide }
 live goals = goals_for(game.season, @stage.panel)
+
+live todays_outlook = outlook_for(game.season, game.hotel.record)
 
 live marks = Marks {
   pointed: if @pointed is some(name) { @goals.get(name)?.melt } else { none },
@@ -31,15 +34,17 @@ task follow_window {
 
 fn animate(canvas: HTMLCanvasElement) {
   pen = canvas.get_context("2d") else return
-  var carving = Carving {}, last_frame = await Window.next_frame()
+  var carving = Carving {}, outlook = copy @todays_outlook
+  var last_frame = await Window.next_frame()
   loop {
     now = await Window.next_frame()
     seconds = (now - last_frame) / 1000.0
     last_frame = now
-    carving.advance(@goals, @marks, seconds, @stage.height)
+    carving.advance(@goals, @marks, seconds, @stage.ground)
+    outlook.approach(@todays_outlook, seconds)
     scale = fit_to_screen(canvas)
     pen.set_transform(scale, 0, 0, scale, 0, 0)
-    draw_scene(pen, @stage, carving, now / 1000.0)
+    draw_scene(pen, @stage, outlook, carving, now / 1000.0)
   }
 }
 

@@ -1,0 +1,108 @@
+// The sky, and all that falls from it.
+import browser
+import math { tau }
+import ./layout { Stage }
+import ./outlook { Outlook }
+import ./paint { Color, Pen, fade_down, fill_oval, fill_shape, fraction, mix, scatter }
+
+const white = Color(0xffffff)
+const sunlight = Color(0xffdd7a)
+
+pub fn draw_sky(pen: Pen, stage: Stage, outlook: Outlook, time: F64) {
+  high =
+    Color(0x6f8fc4).toward(Color(0x3b94e0), outlook.sun()).toward(Color(0x050b24), outlook.night)
+  low = Color(0xf0d9df)
+    .toward(Color(0xd5f0fa), outlook.sun())
+    .toward(Color(0x17466b), outlook.night)
+  pen.fill_style = fade_down(pen, 0.0, stage.ground * 0.62, high.css(), low.css())
+  pen.fill_rect(0, 0, stage.width, stage.height)
+  if outlook.night > 0.01 {
+    draw_stars(pen, stage, outlook.night, time)
+    draw_aurora(pen, stage, outlook.night, time)
+  }
+
+  draw_sun(pen, stage.width * 0.13, stage, outlook.left_sun, time)
+  draw_sun(pen, stage.width * 0.87, stage, outlook.right_sun, time)
+  draw_clouds(pen, stage, (1.0 - 0.8 * outlook.sun()) * (1.0 - outlook.night), time)
+}
+
+fn draw_sun(pen: Pen, x: F64, stage: Stage, risen: F64, time: F64) {
+  if risen < 0.01 { return }
+  y = stage.panel.y * mix(1.1, 0.3, risen)
+  radius = stage.panel.y * 0.15
+  halo = pen.create_radial_gradient(x, y, radius, x, y, radius * 6.0)
+  halo.add_color_stop(0, Color(0xfff3c4).css(alpha: 0.8 * risen))
+  halo.add_color_stop(1, Color(0xfff3c4).css(alpha: 0.0))
+  pen.fill_style = halo
+  fill_oval(pen, x, y, radius * 6.0, radius * 6.0)
+
+  pen.fill_style = Color(0xffc93c).css(alpha: risen)
+  fill_shape(pen, List.filled_by(32, i => {
+    (angle, reach) = (tau * F64(i) / 32.0 + time * 0.1, radius * mix(1.1, 1.5, F64(i % 2)))
+    (x + reach * angle.cos(), y + reach * angle.sin())
+  }))
+
+  pen.fill_style = Color(0xffe995).css(alpha: risen)
+  fill_oval(pen, x, y, radius, radius)
+}
+
+fn draw_clouds(pen: Pen, stage: Stage, cover: F64, time: F64) {
+  for i in 0..stage.how_many(130.0) {
+    size = stage.panel.y * mix(0.1, 0.19, scatter(i, 3)) * mix(0.5, 1.0, cover)
+    x = fraction(F64(i) * 0.382 + time * mix(0.002, 0.005, scatter(i, 5))) * (stage.width + 240.0)
+      - 120.0
+    y = stage.panel.y * mix(0.12, 0.5, scatter(i, 6))
+    pen.fill_style = white.css(alpha: 0.55 * cover)
+    pen.begin_path()
+    pen.round_rect(x - 2.4 * size, y, 4.8 * size, 0.8 * size, 0.4 * size)
+    pen.arc(x - 0.6 * size, y + 0.3 * size, size, tau / 2.0, tau)
+    pen.arc(x + 0.8 * size, y + 0.3 * size, 0.7 * size, tau / 2.0, tau)
+    pen.fill()
+  }
+}
+
+fn draw_stars(pen: Pen, stage: Stage, night: F64, time: F64) {
+  for i in 0..stage.how_many(10.0) {
+    size = mix(0.5, 1.5, scatter(i, 7))
+    pen.fill_style = white.css(alpha: night * (0.6 + 0.35 * (time * 1.5 + F64(i)).sin()))
+    fill_oval(pen, scatter(i, 8) * stage.width, scatter(i, 9) * stage.ground * 0.7, size, size)
+  }
+}
+
+fn draw_aurora(pen: Pen, stage: Stage, night: F64, time: F64) {
+  curtain =
+    fade_down(pen, -1.0, 0.1, Color(0x9a6bff).css(alpha: 0.0), Color(0x7dffc4).css(alpha: 0.0))
+  curtain.add_color_stop(0.45, Color(0x4f9de0).css(alpha: 0.25))
+  curtain.add_color_stop(0.86, Color(0x6bffb8).css(alpha: 0.6))
+  pen.fill_style = curtain
+  for i in 0..=stage.how_many(5.0) {
+    x = F64(i) * 5.0
+    pen.save()
+    pen.global_alpha = night * (0.42 + 0.2 * (x * 0.021 - time * 0.6).sin())
+    pen.translate(
+      x,
+      stage.panel.y * (0.66 + 0.17 * (x * 0.008 + time * 0.25).sin() + 0.05 * (x * 0.027).sin()),
+    )
+    pen.scale(1, 110.0 + 35.0 * (x * 0.016 + time * 0.4).sin() + 25.0 * scatter(i, 10))
+    pen.fill_rect(-5, -1, 10, 1.1)
+    pen.restore()
+  }
+}
+
+// This goes in front of the hotel: a wash of gold from the sunny side, or else snow.
+pub fn draw_weather(pen: Pen, stage: Stage, outlook: Outlook, time: F64) {
+  wash = pen.create_linear_gradient(0, 0, stage.width, 0)
+  wash.add_color_stop(0, sunlight.css(alpha: 0.2 * outlook.left_sun))
+  wash.add_color_stop(0.5, sunlight.css(alpha: 0.0))
+  wash.add_color_stop(1, sunlight.css(alpha: 0.2 * outlook.right_sun))
+  pen.fill_style = wash
+  pen.fill_rect(0, 0, stage.width, stage.height)
+
+  snowfall = max(1.0 - outlook.sun() - outlook.night, 0.0) * (1.0 - outlook.thaw)
+  pen.fill_style = white.css(alpha: 0.75 * snowfall)
+  for i in 0..stage.how_many(16.0) {
+    size = mix(0.8, 2.0, scatter(i, 11))
+    x = scatter(i, 12) * stage.width + 14.0 * (time * 0.6 + F64(i)).sin()
+    fill_oval(pen, x, fraction(scatter(i, 13) + time * size * 0.025) * stage.height, size, size)
+  }
+}
