@@ -1,12 +1,17 @@
 // The sky, and all that falls from it.
 import browser
 import math { tau }
+import ./carving { Carving }
 import ./layout { Stage }
 import ./outlook { Outlook }
 import ./paint { Color, Pen, fade_down, fill_oval, fill_shape, fraction, mix, scatter }
 
 const white = Color(0xffffff)
-const sunlight = Color(0xffdd7a)
+const sunlight = Color(0xffeca8)
+
+// The sun's place, as shares of the stage's width and of the sky above the panel.
+const sun_inset = 0.13
+const sun_height = 0.3
 
 pub fn draw_sky(pen: Pen, stage: Stage, outlook: Outlook, time: F64) {
   high =
@@ -21,17 +26,18 @@ pub fn draw_sky(pen: Pen, stage: Stage, outlook: Outlook, time: F64) {
     draw_aurora(pen, stage, outlook.night, time)
   }
 
-  draw_sun(pen, stage.width * 0.13, stage, outlook.left_sun, time)
-  draw_sun(pen, stage.width * 0.87, stage, outlook.right_sun, time)
+  draw_sun(pen, stage.width * sun_inset, stage, outlook.left_sun, time)
+  draw_sun(pen, stage.width * (1.0 - sun_inset), stage, outlook.right_sun, time)
   draw_clouds(pen, stage, (1.0 - 0.8 * outlook.sun()) * (1.0 - outlook.night), time)
 }
 
 fn draw_sun(pen: Pen, x: F64, stage: Stage, risen: F64, time: F64) {
   if risen < 0.01 { return }
-  y = stage.panel.y * mix(1.1, 0.3, risen)
+  y = stage.panel.y * mix(1.1, sun_height, risen)
   radius = stage.panel.y * 0.15
   halo = pen.create_radial_gradient(x, y, radius, x, y, radius * 6.0)
   halo.add_color_stop(0, Color(0xfff3c4).css(alpha: 0.8 * risen))
+  halo.add_color_stop(0.35, Color(0xfff3c4).css(alpha: 0.25 * risen))
   halo.add_color_stop(1, Color(0xfff3c4).css(alpha: 0.0))
   pen.fill_style = halo
   fill_oval(pen, x, y, radius * 6.0, radius * 6.0)
@@ -89,15 +95,25 @@ fn draw_aurora(pen: Pen, stage: Stage, night: F64, time: F64) {
   }
 }
 
-// This goes in front of the hotel: a wash of gold from the sunny side, or else snow.
-pub fn draw_weather(pen: Pen, stage: Stage, outlook: Outlook, time: F64) {
-  wash = pen.create_linear_gradient(0, 0, stage.width, 0)
-  wash.add_color_stop(0, sunlight.css(alpha: 0.2 * outlook.left_sun))
-  wash.add_color_stop(0.5, sunlight.css(alpha: 0.0))
-  wash.add_color_stop(1, sunlight.css(alpha: 0.2 * outlook.right_sun))
-  pen.fill_style = wash
-  pen.fill_rect(0, 0, stage.width, stage.height)
+// A beam falls from the sun onto just the words that it can melt.
+pub fn draw_sunbeam(pen: Pen, stage: Stage, outlook: Outlook, carving: Carving) {
+  warm = carving.pieces.values().filter(piece => piece.shade < 0.5).map(piece => piece.area)
+  left = warm.map(area => area.x).min() else return
+  right = warm.map(area => area.right()).max() else return
+  (top, foot) = (stage.panel.y * sun_height, stage.panel.y + 60.0)
+  for (across, strength) in [(sun_inset, outlook.left_sun), (1.0 - sun_inset, outlook.right_sun)] {
+    light = fade_down(pen, top, foot, sunlight.css(alpha: 0.0), sunlight.css(alpha: 0.0))
+    light.add_color_stop(0.2, sunlight.css(alpha: 0.5 * strength * strength))
+    light.add_color_stop(0.62, sunlight.css(alpha: 0.34 * strength * strength))
+    pen.fill_style = light
+    for ray in 0..7 {
+      (from, to) = (mix(left, right, F64(ray) / 6.7), mix(left, right, (F64(ray) + 0.7) / 6.7))
+      fill_shape(pen, [(stage.width * across, top), (from, foot), (to, foot)])
+    }
+  }
+}
 
+pub fn draw_snowfall(pen: Pen, stage: Stage, outlook: Outlook, time: F64) {
   snowfall = max(1.0 - outlook.sun() - outlook.night, 0.0) * (1.0 - outlook.thaw)
   pen.fill_style = white.css(alpha: 0.75 * snowfall)
   for i in 0..stage.how_many(16.0) {

@@ -44,7 +44,7 @@ fn animate(canvas: HTMLCanvasElement) {
     outlook.approach(@todays_outlook, seconds)
     scale = fit_to_screen(canvas)
     pen.set_transform(scale, 0, 0, scale, 0, 0)
-    draw_scene(pen, @stage, outlook, carving, now / 1000.0)
+    draw_scene(pen, @stage, outlook, carving, game.hotel.name, now / 1000.0)
   }
 }
 
