@@ -48,9 +48,51 @@ main {
 .pieces button.shaded { cursor: not-allowed }
 .pieces button:focus-visible { outline: 2px solid var(--sun); outline-offset: 0 }
 
+/* The calendar */
+
+.calendar { display: flex; align-items: center; gap: 16px; margin: 14px 0 }
+.calendar ol { display: flex; flex: 1; gap: 3px; margin: 0; padding: 0; list-style: none }
+.figure { min-width: 2.6rem; margin: 0; color: var(--faint); font-size: .8rem; text-align: center }
+.figure strong { display: block; color: var(--ice); font: 1.9rem/1 var(--font-heading) }
+.record strong { color: var(--sun) }
+
+.calendar li {
+  --warmth: #ffd16638;
+  display: grid;
+  flex: 1;
+  justify-items: center;
+  min-width: 0;
+  margin: 0;
+  padding: 6px 2px 2px;
+  border-radius: 7px;
+  background-color: var(--panel);
+  color: var(--faint);
+  font-size: .78rem;
+}
+
+.calendar li svg { width: 19px; height: 19px }
+.calendar .past { opacity: .45 }
+.calendar [aria-current=true] { color: white; box-shadow: inset 0 0 0 2px var(--ice) }
+
+/* A sunny day is lit on the side that will melt. */
+.calendar .left_sun { background-image: linear-gradient(to right, var(--warmth) 50%, #0000 50%) }
+.calendar .right_sun { background-image: linear-gradient(to left, var(--warmth) 50%, #0000 50%) }
+.calendar .left_sun svg { margin-right: 50%; color: var(--sun) }
+.calendar .right_sun svg { margin-left: 50%; color: var(--sun) }
+
 /* The front desk */
 
-.desk { min-height: 96px }
+.desk {
+  display: flex;
+  align-items: center;
+  gap: 12px 24px;
+  min-height: 92px;
+  padding: 12px 20px;
+  border-radius: 14px;
+  background: var(--panel);
+}
+
+.desk [role=status] { flex: 1 }
 .line { margin: 0; color: var(--ice); font: 1.2rem/1.4 var(--font-heading); letter-spacing: .04em }
 .note { margin: 6px 0 0; color: var(--faint); font-size: 1rem }
 .refusal { color: var(--crack) }

@@ -1,3 +1,4 @@
+import ./views/calendar { Calendar }
 import ./views/desk { Desk }
 import ./views/door { Door }
 
@@ -5,6 +6,7 @@ view Page() {
   <main class="dark">
     <header class="masthead"><h1>"The Melting Hotel Sentence"</h1></header>
     <Door/>
+    <Calendar/>
     <Desk/>
   </main>
 }

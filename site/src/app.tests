@@ -1,13 +1,10 @@
-import test_tabs { BrowserTab, css, open_tab }
+import test_tabs { css }
+import ./player { open_page, over_the_door }
 
 with test_tabs
 
-fn over_the_door(tab: BrowserTab) -> Text {
-  (tab.attribute(css("canvas"), "aria-label") else "").trim_prefix("Over the door: ")
-}
-
 test "a letter melts, and so does a word" {
-  tab = open_tab("/")
+  tab = open_page()
   expect over_the_door(tab) == "THE STRANGER SPLAYS THE STRINGS"
   tab.click("Melt S, letter 1 of SPLAYS")
   expect over_the_door(tab) == "THE STRANGER PLAYS THE STRINGS"
@@ -16,7 +13,7 @@ test "a letter melts, and so does a word" {
 }
 
 test "a refusal names the unknown word, and leaves the sentence alone" {
-  tab = open_tab("/")
+  tab = open_page()
   tab.click("Melt E, letter 7 of STRANGER")
   expect tab.texts(css(".desk p"))
     == ["THE STRANGR SPLAYS THE STRINGS", "STRANGR isn’t a word that the hotel knows."]
@@ -25,7 +22,7 @@ test "a refusal names the unknown word, and leaves the sentence alone" {
 }
 
 test "a refusal shows where the grammar failed, until the next melt" {
-  tab = open_tab("/")
+  tab = open_page()
   tab.click("Melt the word STRANGER")
   expect tab.texts(css(".refusal")) == ["The grammar fails at SPLAYS: THE needs a noun after it."]
   expect tab.texts(css("mark")) == ["SPLAYS"]
@@ -34,7 +31,7 @@ test "a refusal shows where the grammar failed, until the next melt" {
 }
 
 test "on a sunny day, the shaded side won't melt" {
-  tab = open_tab("/")
+  tab = open_page()
   tab.click("Melt S, letter 1 of SPLAYS")
   tab.click("Melt L, letter 2 of PLAYS")
   tab.click("Melt R, letter 8 of STRANGER")
@@ -42,4 +39,25 @@ test "on a sunny day, the shaded side won't melt" {
     == ["STRANGER is in the shade. The sun is on the right, so only the last half can melt."]
   tab.click("Melt R, letter 3 of STRINGS")
   expect over_the_door(tab) == "THE STRANGER PAYS THE STINGS"
+}
+
+test "Undo takes back one day, and Start over takes back all of them" {
+  tab = open_page()
+  expect tab.is_disabled("Undo") and tab.is_disabled("Start over")
+  tab.click("Melt S, letter 1 of SPLAYS")
+  tab.click("Melt L, letter 2 of PLAYS")
+  tab.click("Melt the word STRANGER")
+  tab.click("Undo")
+  expect tab.texts(css(".desk p"))
+    == ["THE STRANGER PLAYS THE STRINGS", "It’s cloudy, so anything may melt."]
+  tab.click("Melt R, letter 3 of STRINGS")
+  tab.click("Start over")
+  expect over_the_door(tab) == "THE STRANGER SPLAYS THE STRINGS"
+}
+
+test "a double click melts only one letter" {
+  tab = open_page()
+  tab.double_click("Melt S, letter 1 of SPLAYS")
+  expect over_the_door(tab) == "THE STRANGER PLAYS THE STRINGS"
+  expect tab.count(css(".refusal")) == 0
 }

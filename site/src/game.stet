@@ -15,5 +15,21 @@ pub var notice = Notice.quiet
 pub live is_closed = @season.is_over()
 
 pub fn melt(choice: Melt) {
-  @notice = if @season.melt(choice) is some(refusal) { :refused(choice, refusal) } else { :quiet }
+  var next = @season
+  if next.melt(choice) is some(refusal) {
+    @notice = :refused(choice, refusal)
+  } else {
+    move_to(next)
+  }
+}
+
+pub fn undo() {
+  if @season.day() > 1 { move_to(@season.back_to(@season.day() - 1)) }
+}
+
+pub fn start_over() { move_to(@hotel.opening()) }
+
+fn move_to(take next: Season) {
+  @season = next
+  @notice = :quiet
 }

@@ -1,4 +1,5 @@
 // The front desk, which says how the day stands.
+import icons { Icon }
 import ../explanation { explain }
 import ../game
 import ../judge { Fault }
@@ -13,11 +14,21 @@ table advice(weather: Weather) -> Str {
 }
 
 pub view Desk() {
-  <div class="desk" role="status">
-    match game.notice {
-      :quiet => <Today/>
-      :refused(melt, refusal) => <Refused melt={melt} refusal={refusal}/>
-    }
+  <div class="desk">
+    <div role="status">
+      match game.notice {
+        :quiet => <Today/>
+        :refused(melt, refusal) => <Refused melt={melt} refusal={refusal}/>
+      }
+    </div>
+    <div class="row">
+      <button disabled={game.season.day() == 1} on.click={game.undo()}>
+        <Icon name={icons.undo_2}/>"Undo"
+      </button>
+      <button disabled={game.season.day() == 1} on.click={game.start_over()}>
+        <Icon name={icons.snowflake}/>"Start over"
+      </button>
+    </div>
   </div>
 }
 

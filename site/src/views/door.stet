@@ -85,7 +85,6 @@ view PieceButton(name: Melt, goal: Goal) {
     style.height="{100.0 * goal.area.height / @stage.height}%"
     on.pointerenter={if not event.touch { @pointed = name }}
     on.pointerleave={@pointed = none}
-    // The second click of a double click would land on whichever letter slid under the pointer.
-    on.click={if event.click_count < 2 { game.melt(goal.melt) }}
+    on.click={game.melt(goal.melt)}
   ></button>
 }

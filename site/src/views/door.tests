@@ -1,4 +1,5 @@
-import test_tabs { BrowserTab, TestColor, css, open_tab, wait }
+import test_tabs { BrowserTab, TestColor, css, wait }
+import ../player { open_page }
 
 with test_tabs
 
@@ -16,8 +17,7 @@ fn suns(tab: BrowserTab) -> (Bool, Bool) {
 }
 
 test "the sun is drawn on the side that it melts" {
-  tab = open_tab("/")
-  tab.set_frame_rate(2)
+  tab = open_page()
   expect suns(tab) == (false, false)
   tab.click("Melt S, letter 1 of SPLAYS")
   tab.click("Melt L, letter 2 of PLAYS")

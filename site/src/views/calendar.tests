@@ -1,0 +1,16 @@
+import test_tabs { css }
+import ../player { open_page }
+
+with test_tabs
+
+test "the calendar shows today, the record and the weather up to it" {
+  tab = open_page()
+  tab.click("Melt S, letter 1 of SPLAYS")
+  tab.click("Melt the word STRINGS")  // This is refused, and so costs no day.
+  expect tab.texts(css(".today, .record")) == ["Day 2", "Record 12"]
+  expect tab.texts(css(".calendar [aria-current=true]")) == ["2 Cloudy"]
+  expect tab.texts(css(".calendar .past")) == ["1 Cloudy"]
+  expect tab.count(css(".calendar li")) == 12
+  expect tab.texts(css(".calendar li:not(.cloud)"))
+    == ["3 Sun on the right", "6 Sun on the left", "10 Sun on the right"]
+}
