@@ -15,6 +15,7 @@
 }
 
 html, body { background: var(--night) }
+h2 { font: 1.5rem/1.3 var(--font-heading) }
 
 /* The page narrows in a short window, so that the desk stays in sight under the picture. */
 main {
@@ -57,7 +58,7 @@ main {
 .record strong { color: var(--sun) }
 
 .calendar li {
-  --warmth: #ffd16638;
+  --warmth: #ffb02e5c;
   display: grid;
   flex: 1;
   justify-items: center;
@@ -93,6 +94,8 @@ main {
 }
 
 .desk [role=status] { flex: 1 }
+.desk button:not(.primary) { background: var(--edge) }
+.desk button:enabled:hover { filter: brightness(1.15) }
 .line { margin: 0; color: var(--ice); font: 1.2rem/1.4 var(--font-heading); letter-spacing: .04em }
 .note { margin: 6px 0 0; color: var(--faint); font-size: 1rem }
 .refusal { color: var(--crack) }
@@ -103,4 +106,39 @@ main {
   color: var(--crack);
   text-decoration: underline wavy;
   text-underline-offset: 5px;
+}
+.note strong { color: var(--sun) }
+
+/* Closing day. The poem lies over the right of the picture, and a long one runs on below it. */
+
+.hotel { display: grid; grid-template: auto auto auto 1fr / minmax(0, 60fr) minmax(0, 40fr) }
+.hotel > * { grid-column: 1 / -1 }
+.hotel > .door { grid-row: 1 }
+.closed > .desk { grid-column: 1; margin-top: 14px; flex-wrap: wrap }
+.closed > .desk [role=status] { flex-basis: 100% }
+
+.hotel > .closing {
+  z-index: 1;
+  grid-area: 1 / 2 / -1;
+  align-self: start;
+  margin: 22px 22px 0;
+  padding: 8px 22px 20px;
+  border-radius: 8px;
+  background: #fbf7ec;
+  color: #1d2b4a;
+  text-align: center;
+  box-shadow: 0 12px 40px #0008;
+  animation: appear .7s .4s backwards;
+}
+
+.closing :is([role=tablist], footer) { justify-content: center }
+.closing h2 { margin: 18px 0 0; font-style: italic }
+.dates { margin: 2px 0 0; color: #5a6885; font-size: .8rem }
+.poem { margin: 14px 0 18px; padding: 0; font: 1.05rem/1.4 var(--font-heading); list-style: none }
+.poem li { margin: 0; animation: appear .6s backwards }
+.poem li:nth-child(4n) { margin-bottom: .6em }
+.melting { color: #0b76b8; text-decoration: underline dotted; text-underline-offset: 3px }
+
+@keyframes appear {
+  from { opacity: 0; translate: 0 -8px }
 }

@@ -1,5 +1,6 @@
 // Steps that the page's tests share.
 import test_tabs { BrowserTab, css, open_tab }
+import ./season { Season }
 
 pub fn open_page(address: Str = "/") -> BrowserTab {
   tab = open_tab(address)
@@ -9,4 +10,22 @@ pub fn open_page(address: Str = "/") -> BrowserTab {
 
 pub fn over_the_door(tab: BrowserTab) -> Text {
   (tab.attribute(css("canvas"), "aria-label") else "").trim_prefix("Over the door: ")
+}
+
+// Melts the first hotel's sentence into a dead end, on day 5.
+pub fn close_early(tab: BrowserTab) {
+  tab.click("Melt S, letter 1 of SPLAYS")
+  tab.click("Melt L, letter 2 of PLAYS")
+  tab.click(css(".pieces button:nth-child(22)"))  // This is the second THE.
+  tab.click("Melt the word STRINGS")
+}
+
+// Plays a season by its buttons, which are in reading order, with each word's after its letters.
+pub fn play(tab: BrowserTab, season: Season) {
+  for day, melt in season.melts {
+    line = season.lines[day]
+    earlier = line[..melt.word_index()].sum(word => word.size + 1)
+    within = if melt is :letter(_, at) { at } else { line[melt.word_index()].size }
+    tab.click(css(".pieces button:nth-child({earlier + within + 1})"))
+  }
 }

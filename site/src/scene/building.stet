@@ -152,8 +152,8 @@ fn draw_door(pen: Pen, wall: Area, outlook: Outlook) {
   fill_shape(pen, [
     (x - half * 0.8, foot),
     (x + half * 0.8, foot),
-    (x + half * 1.7, foot + 70.0),
-    (x - half * 1.7, foot + 70.0),
+    (x + half * 2.2, foot + 120.0),
+    (x - half * 2.2, foot + 120.0),
   ])
   draw_arch(pen, x, foot, half, wall.height * 0.76, outlook)
 

@@ -30,9 +30,16 @@ pub fn draw_land(pen: Pen, stage: Stage, outlook: Outlook) {
 
 fn draw_mountain(pen: Pen, x: F64, peak: F64, foot: F64, outlook: Outlook) {
   height = foot - peak
-  rock = Color(0x8ba3cf).toward(Color(0x6f9bab), outlook.thaw)
-  pen.fill_style =
-    fade_down(pen, peak, foot, outlook.lit(rock), outlook.lit(rock.toward(snow, 0.5)))
+  rock = Color(0x8ba3cf)
+    .toward(Color(0x6f9bab), outlook.thaw)
+    .toward(Color(0x10204a), 0.7 * outlook.night)
+  pen.fill_style = fade_down(
+    pen,
+    peak,
+    foot,
+    outlook.lit(rock),
+    outlook.lit(rock.toward(snow, 0.5 - 0.4 * outlook.night)),
+  )
   fill_shape(pen, [(x, peak), (x + height * 1.2, foot), (x - height * 1.2, foot)])
 
   cap = height * mix(0.3, 0.1, outlook.thaw)

@@ -57,10 +57,11 @@ fn draw_clouds(pen: Pen, stage: Stage, cover: F64, time: F64) {
     size = stage.panel.y * mix(0.1, 0.19, scatter(i, 3)) * mix(0.5, 1.0, cover)
     x = fraction(F64(i) * 0.382 + time * mix(0.002, 0.005, scatter(i, 5))) * (stage.width + 240.0)
       - 120.0
-    y = stage.panel.y * mix(0.12, 0.5, scatter(i, 6))
+    y = stage.panel.y * mix(0.17, 0.5, scatter(i, 6))
     pen.fill_style = white.css(alpha: 0.55 * cover)
     pen.begin_path()
     pen.round_rect(x - 2.4 * size, y, 4.8 * size, 0.8 * size, 0.4 * size)
+    pen.move_to(x, y + 0.3 * size)
     pen.arc(x - 0.6 * size, y + 0.3 * size, size, tau / 2.0, tau)
     pen.arc(x + 0.8 * size, y + 0.3 * size, 0.7 * size, tau / 2.0, tau)
     pen.fill()

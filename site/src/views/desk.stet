@@ -3,7 +3,7 @@ import icons { Icon }
 import ../explanation { explain }
 import ../game
 import ../judge { Fault }
-import ../season { Refusal }
+import ../season { Refusal, allowed_melts }
 import ../sentence { Melt, Sentence, melted, spell, written }
 import ../weather { Weather }
 
@@ -17,6 +17,7 @@ pub view Desk() {
   <div class="desk">
     <div role="status">
       match game.notice {
+        :quiet if game.is_closed => <Closed/>
         :quiet => <Today/>
         :refused(melt, refusal) => <Refused melt={melt} refusal={refusal}/>
       }
@@ -39,6 +40,25 @@ view Today() {
       "Pick a letter to melt it, or the icicles under a word to melt it all. "
     }
     {advice(game.season.weather())}
+  </p>
+}
+
+view Closed() {
+  live days = game.season.day()
+  live short_by = game.hotel.record.day() - @days
+  live is_suns_fault = not allowed_melts(game.season.sentence(), :cloud).is_empty()
+
+  <p class="line">{written(game.season.sentence())}</p>
+  <p class="note">
+    if @is_suns_fault { "Nothing on the sunny side can melt" } else { "Nothing more can melt" }
+    ", so the hotel closes after {@days.with_noun("day", "days")}. "
+    if @short_by > 0 {
+      "The record is {@short_by.with_noun("day", "days")} longer."
+    } else {
+      <strong>
+        if @short_by == 0 { "That equals the record!" } else { "That beats the record!" }
+      </strong>
+    }
   </p>
 }
 

@@ -1,0 +1,49 @@
+import test_tabs { css }
+import ../hotels
+import ../player { close_early, open_page, over_the_door, play }
+
+with test_tabs
+
+const short_poem: List<Text> = [
+  "The stranger splays the strings,",
+  "The stranger plays the strings,",
+  "The stranger pays the strings,",
+  "The stranger pays strings,",
+  "The stranger pays.",
+]
+
+test "closing day brings a poem of every sentence, which can be copied" {
+  tab = open_page()
+  close_early(tab)
+  expect tab.texts(css(".poem li")) == short_poem
+  expect tab.texts(css(".melting:not(:empty)")) == ["s", "l", "the", "strings"]
+  expect tab.texts(css(".note"))
+    == ["Nothing more can melt, so the hotel closes after 5 days. The record is 7 days longer."]
+  expect tab.count(css(".pieces button")) == 0
+  tab.click("Copy the poem")
+  expect tab.copied() == "The Stranger’s Rest\n21 March to 25 March\n\n{short_poem.join("\n")}\n"
+}
+
+test "the record's poem has a line for each day that's advertised" {
+  tab = open_page()
+  close_early(tab)
+  tab.click("Reveal the record")
+  expect tab.count(css(".poem li")) == 12
+  expect tab.texts(css(".dates")) == ["21 March to 1 April"]
+}
+
+test "Undo opens a closed hotel again" {
+  tab = open_page()
+  close_early(tab)
+  tab.click("Undo")
+  expect tab.count(css(".poem li")) == 0
+  tab.click("Melt R, letter 3 of STRINGS")
+  expect over_the_door(tab) == "THE STRANGER PAYS STINGS"
+}
+
+test "the record can be played on the page" {
+  tab = open_page()
+  play(tab, hotels.all()[0].record)
+  expect tab.texts(css(".note"))
+    == ["Nothing more can melt, so the hotel closes after 12 days. That equals the record!"]
+}
