@@ -142,3 +142,32 @@ main {
 @keyframes appear {
   from { opacity: 0; translate: 0 -8px }
 }
+
+/* Dialogs */
+
+.leaflet { width: min(42rem, 100vw - 20px); max-width: none; background: var(--panel) }
+.leaflet > header { display: flex; align-items: center; justify-content: space-between }
+.leaflet h2 { margin: 0; color: var(--ice) }
+button.ghost:hover { background: var(--edge) }
+
+.brochure { display: grid; gap: 6px; padding: 0; list-style: none }
+.brochure li { margin: 0 }
+
+.brochure button {
+  display: flex;
+  align-items: center;
+  justify-content: space-between;
+  gap: 12px;
+  width: 100%;
+  padding: 10px 14px;
+  border-radius: 10px;
+  background: var(--night);
+  text-align: left;
+  white-space: normal;
+}
+
+.brochure button:hover { background: var(--edge) }
+.brochure [aria-current=true] { box-shadow: inset 0 0 0 2px var(--ice) }
+.brochure i { display: block; color: var(--faint); font: italic 1.05rem/1.4 var(--font-heading) }
+.score { display: flex; align-items: center; gap: 6px; color: var(--faint); white-space: nowrap }
+.score.matched { color: var(--sun) }

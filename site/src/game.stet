@@ -1,5 +1,7 @@
 // The game that's being played, and all that the player can do to it.
+import storage
 import ./hotels { Hotel }
+import ./ledger { Ledger, name_of }
 import ./season { Refusal, Season }
 import ./sentence { Melt }
 
@@ -7,12 +9,20 @@ import ./sentence { Melt }
 pub type Notice = quiet | refused(Melt, Refusal)
 
 pub live built_in = hotels.all()
+live saved = storage.slot("ledger", Ledger {})
 
-pub var hotel: Hotel = hotels.all()[0]
-pub var season: Season = hotels.all()[0].opening()
+pub var hotel: Hotel = first_hotel()
+pub var season: Season = @saved.value.current(@hotel.opening())
 pub var notice = Notice.quiet
 
 pub live is_closed = @season.is_over()
+
+fn first_hotel() -> Hotel {
+  last = @saved.value.last_visited
+  @built_in.first_where(it => name_of(it.record) == last) else @built_in[0]
+}
+
+pub fn best_at(place: Hotel) -> Int { @saved.value.best(place.opening()).day() }
 
 pub fn melt(choice: Melt) {
   var next = @season
@@ -29,7 +39,19 @@ pub fn undo() {
 
 pub fn start_over() { move_to(@hotel.opening()) }
 
+// Each hotel is found as it was left.
+pub fn visit(take place: Hotel) {
+  move_to(@saved.value.current(place.opening()))
+  @hotel = place
+}
+
+pub fn visit_next() {
+  here = @built_in.find_where(it => it.name == @hotel.name) else -1
+  visit(@built_in[(here + 1) % @built_in.size])
+}
+
 fn move_to(take next: Season) {
+  @saved.change(it => it.note(next))
   @season = next
   @notice = :quiet
 }

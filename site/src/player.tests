@@ -29,3 +29,8 @@ pub fn play(tab: BrowserTab, season: Season) {
     tab.click(css(".pieces button:nth-child({earlier + within + 1})"))
   }
 }
+
+pub fn visit(tab: BrowserTab, hotel: Str) {
+  tab.click("Hotels")
+  tab.click(css(".brochure b", text: hotel))
+}

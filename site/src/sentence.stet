@@ -1,4 +1,5 @@
 // A sentence, and what one melt does to it. Nothing here knows about grammar or the weather.
+import json { Json }
 
 pub type Letter = u8 where 'A' <= it <= 'Z'
 pub type Word = List<Letter> where it.size >= 1
@@ -6,6 +7,7 @@ pub type Sentence = List<Word>
 
 // A melt names a word by its place in the sentence, and a letter by its place in that word.
 pub type Melt = letter(word: Size, at: Size) | word(word: Size)
+pub Melt is Json
 
 pub fn Melt.word_index(self) -> Size {
   match self {

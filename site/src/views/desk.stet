@@ -29,6 +29,11 @@ pub view Desk() {
       <button disabled={game.season.day() == 1} on.click={game.start_over()}>
         <Icon name={icons.snowflake}/>"Start over"
       </button>
+      if game.is_closed {
+        <button class="primary end" on.click={game.visit_next()}>
+          "Next hotel"<Icon name={icons.arrow_right}/>
+        </button>
+      }
     </div>
   </div>
 }

@@ -1,0 +1,55 @@
+import test_tabs { BrowserTab, css }
+import ../player { close_early, open_page, over_the_door, visit }
+
+with test_tabs
+
+fn scores(tab: BrowserTab) -> List<Text> {
+  tab.click("Hotels")
+  found = tab.texts(css(".score"))
+  tab.click("Close")
+  found
+}
+
+test "each hotel is found as it was left, even after a reload" {
+  tab = open_page()
+  tab.click("Melt S, letter 1 of SPLAYS")
+  visit(tab, "Plover Lodge")
+  tab.click("Melt G, letter 1 of GOLD")
+  tab.reload()
+  expect over_the_door(tab) == "THESE OLD PLOVERS NEVER SWING THERE"
+  expect tab.texts(css(".today, .record")) == ["Day 2", "Record 14"]
+  visit(tab, "The Stranger’s Rest")
+  expect over_the_door(tab) == "THE STRANGER PLAYS THE STRINGS"
+}
+
+test "starting over keeps the player's best" {
+  tab = open_page()
+  close_early(tab)
+  tab.click("Start over")
+  expect scores(tab)[..2] == ["5 of 12 days", "Record: 14 days"]
+}
+
+test "closing day leads on to the next hotel" {
+  tab = open_page()
+  close_early(tab)
+  tab.click("Next hotel")
+  expect over_the_door(tab) == "THESE GOLD PLOVERS NEVER SWING THERE"
+}
+
+test "two tabs that play at once keep each other's bests" {
+  (first, second) = (open_page(), open_page())
+  visit(second, "Plover Lodge")
+  first.click("Melt S, letter 1 of SPLAYS")
+  second.click("Melt G, letter 1 of GOLD")
+  first.click("Melt L, letter 2 of PLAYS")
+  expect scores(second)[..2] == ["3 of 12 days", "2 of 14 days"]
+}
+
+test "the game goes on when the ledger can't be read or written" {
+  tab = open_page()
+  tab.store(:local, "ledger", "slush")
+  tab.reload()
+  tab.set_storage_full(true)
+  tab.click("Melt S, letter 1 of SPLAYS")
+  expect over_the_door(tab) == "THE STRANGER PLAYS THE STRINGS"
+}
