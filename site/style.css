@@ -100,6 +100,9 @@ main {
 .note { margin: 6px 0 0; color: var(--faint); font-size: 1rem }
 .refusal { color: var(--crack) }
 
+.glossed span { display: inline-grid; justify-items: center; margin-right: .35em }
+.glossed span::after { content: attr(data-part); color: var(--faint); font-size: .75rem; font-style: italic; line-height: 1 }
+
 .line mark {
   padding: 0;
   background: none;

@@ -1,5 +1,6 @@
 import test_tabs { css }
-import ./player { open_page, over_the_door }
+import ./hotels
+import ./player { open_page, over_the_door, play }
 
 with test_tabs
 
@@ -60,4 +61,13 @@ test "a double click melts only one letter" {
   tab.double_click("Melt S, letter 1 of SPLAYS")
   expect over_the_door(tab) == "THE STRANGER PLAYS THE STRINGS"
   expect tab.count(css(".refusal")) == 0
+}
+
+test "the desk shows a word changing its part of speech" {
+  tab = open_page()
+  stranger = css(".glossed span", text: "STRANGER")
+  expect tab.attribute(stranger, "data-part") == "noun"
+  play(tab, hotels.all()[0].record.back_to(5))
+  expect over_the_door(tab) == "THE STRANGER PLAY STINGS"
+  expect tab.attribute(stranger, "data-part") == "adjective"
 }

@@ -2,9 +2,10 @@
 import icons { Icon }
 import ../explanation { explain }
 import ../game
+import ../gloss { parts_of_speech }
 import ../judge { Fault }
 import ../season { Refusal, allowed_melts }
-import ../sentence { Melt, Sentence, melted, spell, written }
+import ../sentence { Melt, Sentence, melted, spell }
 import ../weather { Weather }
 
 table advice(weather: Weather) -> Str {
@@ -38,8 +39,18 @@ pub view Desk() {
   </div>
 }
 
+// Today's sentence, with each word's part of speech under it.
+view Glossed() {
+  words = game.season.sentence()
+  parts = parts_of_speech(words) else return
+
+  <p class="line glossed">
+    for index, word in words key index { <span data-part={parts[index]}>{spell(word)}</span> " " }
+  </p>
+}
+
 view Today() {
-  <p class="line">{written(game.season.sentence())}</p>
+  <Glossed/>
   <p class="note">
     if game.season.day() == 1 {
       "Pick a letter to melt it, or the icicles under a word to melt it all. "
@@ -53,7 +64,7 @@ view Closed() {
   live short_by = game.hotel.record.day() - @days
   live is_suns_fault = not allowed_melts(game.season.sentence(), :cloud).is_empty()
 
-  <p class="line">{written(game.season.sentence())}</p>
+  <Glossed/>
   <p class="note">
     if @is_suns_fault { "Nothing on the sunny side can melt" } else { "Nothing more can melt" }
     ", so the hotel closes after {@days.with_noun("day", "days")}. "
@@ -74,7 +85,7 @@ view Refused(melt: Melt, refusal: Refusal) {
   if refusal is :unreadable(fault) {
     <Faulty words={melted(today, melt)} fault={fault}/>
   } else {
-    <p class="line">{written(today)}</p>
+    <Glossed/>
     <p class="note refusal">
       "{spell(today[melt.word_index()])} is in the shade. {advice(game.season.weather())}"
     </p>
