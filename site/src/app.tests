@@ -71,3 +71,14 @@ test "the desk shows a word changing its part of speech" {
   expect over_the_door(tab) == "THE STRANGER PLAY STINGS"
   expect tab.attribute(stranger, "data-part") == "adjective"
 }
+
+test "a hint says what to melt, and how far that can lead" {
+  tab = open_page()
+  tab.click("Hint")
+  expect tab.texts(css(".note"))
+    == ["Try S, letter 1 of SPLAYS. The concierge sees a way to day 12."]
+  expect over_the_door(tab) == "THE STRANGER SPLAYS THE STRINGS"
+  tab.click("Melt P, letter 2 of SPLAYS")
+  tab.click("Hint")
+  expect tab.has_text(css(".note"), "but none to the record from here.")
+}

@@ -2,11 +2,12 @@
 import storage
 import ./hotels { Hotel }
 import ./ledger { Ledger, name_of }
+import ./search { longest_from }
 import ./season { Refusal, Season }
 import ./sentence { Melt }
 
 // What the front desk has to say about today.
-pub type Notice = quiet | refused(Melt, Refusal)
+pub type Notice = quiet | refused(Melt, Refusal) | hinted(Melt, last_day: Int)
 
 pub live built_in = hotels.all()
 live saved = storage.slot("ledger", Ledger {})
@@ -31,6 +32,11 @@ pub fn melt(choice: Melt) {
   } else {
     move_to(next)
   }
+}
+
+pub fn ask_for_hint() {
+  longest = longest_from(@season)
+  if longest.melts.get(@season.melts.size) is some(next) { @notice = :hinted(next, longest.day()) }
 }
 
 pub fn undo() {

@@ -40,3 +40,10 @@ test "no season beats a hotel's record" {
   expect hotel.record.day() == last_possible_day(hotel.opening())
   expect hotel.record.is_over()
 }
+
+test "taking a hint every day reaches the record" {
+  hotel = hotels.all()[each(0..hotels.all().size)]
+  var season = hotel.opening()
+  while not season.is_over() { season = longest_from(season).back_to(season.day() + 1) }
+  expect season.day() == hotel.record.day()
+}

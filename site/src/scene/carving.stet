@@ -35,9 +35,10 @@ pub fn goals_for(season: Season, panel: Area) -> Goals {
   goals
 }
 
-// What's picked out: the melt that the player is about to choose, and the word that a refusal
-// blames.
-pub data Marks { pointed: Melt? = none, blamed: Size? = none }
+// What's picked out: the melts that are pointed to or hinted at, and the word that was refused.
+pub data Marks { pointed: Melt? = none, hinted: Melt? = none, blamed: Size? = none }
+
+fn Marks.picks(self, melt: Melt) -> Bool { @pointed == melt or @hinted == melt }
 
 // Apart from the area, each of these goes from 0 to 1.
 pub data Piece {
@@ -76,10 +77,10 @@ fn Piece.approach(edit self, goal: Goal, marks: Marks, seconds: F64) {
   if @letter != goal.letter { self = Piece { letter: goal.letter, area: goal.area } }
 
   word = goal.melt.word_index()
-  is_pointed = marks.pointed == goal.melt or marks.pointed == Melt.word(word)
+  is_picked = marks.picks(goal.melt) or marks.picks(:word(word))
   @solidity = min(@solidity + seconds / seconds_to_freeze, 1.0)
   @shade = ease(@shade, one_if(goal.is_shaded), 5.0 * seconds)
-  @glow = ease(@glow, one_if(is_pointed and not goal.is_shaded), 16.0 * seconds)
+  @glow = ease(@glow, one_if(is_picked and not goal.is_shaded), 16.0 * seconds)
   @blame = ease(@blame, one_if(marks.blamed == word), 7.0 * seconds)
 }
 

@@ -21,9 +21,13 @@ pub view Desk() {
         :quiet if game.is_closed => <Closed/>
         :quiet => <Today/>
         :refused(melt, refusal) => <Refused melt={melt} refusal={refusal}/>
+        :hinted(melt, last_day) => <Hint melt={melt} last_day={last_day}/>
       }
     </div>
     <div class="row">
+      if not game.is_closed {
+        <button on.click={game.ask_for_hint()}><Icon name={icons.concierge_bell}/>"Hint"</button>
+      }
       <button disabled={game.season.day() == 1} on.click={game.undo()}>
         <Icon name={icons.undo_2}/>"Undo"
       </button>
@@ -75,6 +79,18 @@ view Closed() {
         if @short_by == 0 { "That equals the record!" } else { "That beats the record!" }
       </strong>
     }
+  </p>
+}
+
+view Hint(melt: Melt, last_day: Int) {
+  today = game.season.sentence()
+
+  if not melt.fits(today) { return }
+  <Glossed/>
+  <p class="note">
+    <strong>"Try {melt.describe(today)}."</strong>
+    " The concierge sees a way to day {last_day}"
+    if last_day < game.hotel.record.day() { ", but none to the record from here." } else { "." }
   </p>
 }
 

@@ -22,6 +22,7 @@ live todays_outlook = outlook_for(game.season, game.hotel.record)
 
 live marks = Marks {
   pointed: if @pointed is some(name) { @goals.get(name)?.melt } else { none },
+  hinted: if game.notice is :hinted(melt, _) { melt } else { none },
   blamed: if game.notice is :refused(melt, _) { melt.word_index() } else { none },
 }
 

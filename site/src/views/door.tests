@@ -23,3 +23,28 @@ test "the sun is drawn on the side that it melts" {
   tab.click("Melt L, letter 2 of PLAYS")
   expect suns(tab) == (false, true)
 }
+
+// The middle of a T is on its stem.
+fn color_under(tab: BrowserTab, button: Str) -> TestColor {
+  wait(2s)
+  (area, canvas) = (tab.bounding_box(button), tab.bounding_box(css("canvas")))
+  tab.color_at(
+    css("canvas"),
+    area.x - canvas.x + area.width / 2.0,
+    area.y - canvas.y + area.height * 0.7,
+  )
+}
+
+test "a letter is drawn under its button, and shows the pointer, a refusal and the shade" {
+  tab = open_page()
+  (left, right) = ("Melt T, letter 2 of STRANGER", "Melt T, letter 2 of STRINGS")
+  expect color_under(tab, left).g > 220 and not is_golden(color_under(tab, left))
+  tab.hover(left)
+  expect is_golden(color_under(tab, left))
+  tab.click("Melt E, letter 7 of STRANGER")
+  expect color_under(tab, left).r > color_under(tab, left).g + 50
+
+  tab.click("Melt S, letter 1 of SPLAYS")
+  tab.click("Melt L, letter 2 of PLAYS")
+  expect color_under(tab, left).g < 170 and color_under(tab, right).g > 220
+}
