@@ -174,3 +174,7 @@ button.ghost:hover { background: var(--edge) }
 .brochure i { display: block; color: var(--faint); font: italic 1.05rem/1.4 var(--font-heading) }
 .score { display: flex; align-items: center; gap: 6px; color: var(--faint); white-space: nowrap }
 .score.matched { color: var(--sun) }
+
+.leaflet input { width: 100%; height: auto; padding: 10px 14px; background: var(--night); font: 1.3rem var(--font-heading) }
+.workshop { max-width: none }
+.workshop [role=status] { min-height: 4rem; overflow-wrap: anywhere }

@@ -6,15 +6,21 @@ import ./views/calendar { Calendar }
 import ./views/closing { Closing }
 import ./views/desk { Desk }
 import ./views/door { Door }
+import ./views/workshop { Workshop }
 
-var is_choosing = false
+type Popup = brochure | workshop
+
+var popup: Popup? = none
 
 view Page() {
   <main class="dark">
     <header class="masthead">
       <h1>"The Melting Hotel Sentence"</h1>
-      <button class="ghost" on.click={@is_choosing = true}>
+      <button class="ghost" on.click={@popup = :brochure}>
         <Icon name={icons.hotel}/>"Hotels"
+      </button>
+      <button class="ghost" on.click={@popup = :workshop}>
+        <Icon name={icons.pickaxe}/>"Carve your own"
       </button>
     </header>
     <div class="hotel" class.closed={game.is_closed}>
@@ -23,7 +29,8 @@ view Page() {
       <Desk/>
       if game.is_closed { <Closing/> }
     </div>
-    if @is_choosing { <Brochure on.close={@is_choosing = false}/> }
+    if @popup == :brochure { <Brochure on.close={@popup = none}/> }
+    if @popup == :workshop { <Workshop on.close={@popup = none}/> }
     <toasts.ToastList/>
   </main>
 }

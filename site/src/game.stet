@@ -1,4 +1,5 @@
 // The game that's being played, and all that the player can do to it.
+import router
 import storage
 import ./hotels { Hotel }
 import ./ledger { Ledger, name_of }
@@ -19,8 +20,8 @@ pub var notice = Notice.quiet
 pub live is_closed = @season.is_over()
 
 fn first_hotel() -> Hotel {
-  last = @saved.value.last_visited
-  @built_in.first_where(it => name_of(it.record) == last) else @built_in[0]
+  if hotels.for_sentence(router.query("sentence") else "") is some(linked) { return linked }
+  hotels.for_sentence(@saved.value.last_visited) else @built_in[0]
 }
 
 pub fn best_at(place: Hotel) -> Int { @saved.value.best(place.opening()).day() }
@@ -45,9 +46,10 @@ pub fn undo() {
 
 pub fn start_over() { move_to(@hotel.opening()) }
 
-// Each hotel is found as it was left.
+// Each hotel is found as it was left. The address names it, and so is a link to share.
 pub fn visit(take place: Hotel) {
   move_to(@saved.value.current(place.opening()))
+  router.replace("?sentence={name_of(place.record).lower_ascii()}")
   @hotel = place
 }
 

@@ -1,7 +1,8 @@
 // The hotels that there are to keep open.
+import ./judge { Fault, find_fault }
 import ./search { longest_from }
 import ./season { Season }
-import ./sentence { Melt, Sentence, carved }
+import ./sentence { Melt, Sentence, carved, letter_count, parse }
 import ./weather { Forecast }
 
 // A hotel holds its record as a whole season, and its own sentence and weather are read from that.
@@ -39,5 +40,29 @@ pub fn all() -> List<Hotel> {
 }
 
 fn opened(sentence: Sentence, forecast: Forecast) -> Season {
-  Season.open(sentence, forecast) catch _ { panic("a built-in sentence has to read properly") }
+  Season.open(sentence, forecast) catch _ { panic("a hotel's sentence has to read properly") }
+}
+
+// More than this would be too small to read over the door.
+pub const most_letters = 44
+
+const own_weather = "--L-R--"
+
+// What became of a sentence that someone typed.
+pub type Draft = uncarvable | too_long | faulty(Sentence, Fault) | frozen_solid | ready(Season)
+
+pub fn read_draft(text: Str) -> Draft {
+  sentence =
+    parse(text.replace(",", " ").replace(".", " ").replace("!", " ")) else return :uncarvable
+  if letter_count(sentence) > most_letters { return :too_long }
+  if find_fault(sentence) is some(fault) { return :faulty(sentence, fault) }
+  opening = opened(sentence, Forecast(own_weather))
+  if opening.is_over() { :frozen_solid } else { :ready(opening) }
+}
+
+// Finds the hotel that opens under this sentence, or else builds one.
+pub fn for_sentence(text: Str) -> Hotel? {
+  :ready(opening) = read_draft(text) else return none
+  built_in = all().first_where(hotel => hotel.record.lines[0] == opening.sentence())
+  built_in else Hotel { name: "The Carver’s Inn", record: longest_from(opening) }
 }

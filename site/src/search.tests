@@ -47,3 +47,9 @@ test "taking a hint every day reaches the record" {
   while not season.is_over() { season = longest_from(season).back_to(season.day() + 1) }
   expect season.day() == hotel.record.day()
 }
+
+test "a built-in hotel is found by its sentence, with its own weather" {
+  for hotel in hotels.all() {
+    expect hotels.for_sentence(written(hotel.record.lines[0])) == hotel
+  }
+}

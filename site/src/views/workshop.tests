@@ -1,0 +1,61 @@
+import test_tabs { BrowserTab, css, open_tab }
+import ../player { open_page, over_the_door, visit }
+
+with test_tabs
+
+fn verdict(tab: BrowserTab, text: Str) -> Text {
+  tab.type("Your sentence", text)
+  expect tab.is_disabled("Open the hotel")
+  tab.texts(css(".workshop .note")).join("")
+}
+
+test "a sentence that can't be played is turned away, with the reason" {
+  tab = open_page()
+  tab.click("Carve your own")
+  expect verdict(tab, " ").starts_with("Words that hide")
+  expect verdict(tab, "the zebra sings") == "ZEBRA isn’t a word that the hotel knows."
+  expect verdict(tab, "we sings")
+    == "The grammar fails at SINGS: it doesn’t agree with its subject."
+  expect verdict(tab, "the café melts") == "Only the letters A to Z can be carved."
+  expect verdict(tab, "sing and ".repeat(6) + "eat") == "Only 44 letters fit over the door."
+  expect verdict(tab, "go") == "That reads properly, but nothing could melt from it."
+  tab.press("enter")
+  tab.click("Close")
+  expect over_the_door(tab) == "THE STRANGER SPLAYS THE STRINGS"
+  tab.click("Carve your own")
+  expect tab.value("Your sentence") == "go"
+}
+
+test "a carved sentence gets a record, and its address opens it for a friend" {
+  tab = open_page()
+  tab.click("Carve your own")
+  tab.type("Your sentence", "She splays.")
+  tab.click("Open the hotel")
+  tab.click("Melt S, letter 1 of SHE")
+  expect tab.texts(css(".today, .record")) == ["Day 2", "Record 4"]
+  expect over_the_door(open_tab(tab.address(), browser: "friend")) == "SHE SPLAYS"
+  expect over_the_door(open_page()) == "HE SPLAYS"
+}
+
+test "a link doesn't pull the player back after they've moved on" {
+  tab = open_page(address: "/?sentence=she+splays")
+  expect over_the_door(tab) == "SHE SPLAYS"
+  visit(tab, "The Bestiary")
+  tab.reload()
+  expect over_the_door(tab) == "FOUR COLD BEASTS FEAST THERE"
+}
+
+test "a link to a sentence that doesn't read opens the first hotel" {
+  tab = open_page(address: "/?sentence=she+splay")
+  expect over_the_door(tab) == "THE STRANGER SPLAYS THE STRINGS"
+}
+
+test "the desk says when it's the sun that closed the hotel" {
+  tab = open_page(address: "/?sentence=your+cold+walrus+splays")
+  tab.click("Melt Y, letter 1 of YOUR")
+  tab.click("Melt the word COLD")
+  expect tab.has_text(
+    css(".note"),
+    "Nothing on the sunny side can melt, so the hotel closes after 3 days.",
+  )
+}
