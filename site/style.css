@@ -21,7 +21,7 @@ h2 { font: 1.5rem/1.3 var(--font-heading) }
 main {
   width: min(100%, max(900px, (100dvh - 250px) * 1200 / 530), 1500px);
   margin: 0 auto;
-  padding: 0 16px 24px;
+  padding: 0 16px 12px;
   background: none;
 }
 
@@ -51,7 +51,7 @@ main {
 
 /* The calendar */
 
-.calendar { display: flex; align-items: center; gap: 16px; margin: 14px 0 }
+.calendar { display: flex; align-items: center; gap: 16px; margin-top: 12px }
 .calendar ol { display: flex; flex: 1; gap: 3px; margin: 0; padding: 0; list-style: none }
 .figure { min-width: 2.6rem; margin: 0; color: var(--faint); font-size: .8rem; text-align: center }
 .figure strong { display: block; color: var(--ice); font: 1.9rem/1 var(--font-heading) }
@@ -87,7 +87,8 @@ main {
   display: flex;
   align-items: center;
   gap: 12px 24px;
-  min-height: 92px;
+  min-height: 112px;
+  margin-top: 12px;
   padding: 12px 20px;
   border-radius: 14px;
   background: var(--panel);
@@ -111,13 +112,14 @@ main {
   text-underline-offset: 5px;
 }
 .note strong { color: var(--sun) }
+.note b { color: white; font-weight: 500 }
 
 /* Closing day. The poem lies over the right of the picture, and a long one runs on below it. */
 
 .hotel { display: grid; grid-template: auto auto auto 1fr / minmax(0, 60fr) minmax(0, 40fr) }
 .hotel > * { grid-column: 1 / -1 }
 .hotel > .door { grid-row: 1 }
-.closed > .desk { grid-column: 1; margin-top: 14px; flex-wrap: wrap }
+.closed > .desk { grid-column: 1; flex-wrap: wrap }
 .closed > .desk [role=status] { flex-basis: 100% }
 
 .hotel > .closing {
@@ -178,3 +180,9 @@ button.ghost:hover { background: var(--edge) }
 .leaflet input { width: 100%; height: auto; padding: 10px 14px; background: var(--night); font: 1.3rem var(--font-heading) }
 .workshop { max-width: none }
 .workshop [role=status] { min-height: 4rem; overflow-wrap: anywhere }
+
+.rules { color: #d5e2f5; font-size: .95rem; line-height: 1.5 }
+.rules h3 { margin: 14px 0 2px; color: var(--sun) }
+.rules :is(p, ul) { margin: 4px 0 }
+.rules samp { color: var(--ice); font: italic 1.1em var(--font-heading) }
+.rules .example { margin-top: 10px; font-size: 1.1rem; text-align: center }

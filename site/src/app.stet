@@ -1,36 +1,43 @@
 import icons { Icon }
 import widgets/toasts
 import ./game
+import ./keys
 import ./views/brochure { Brochure }
 import ./views/calendar { Calendar }
 import ./views/closing { Closing }
 import ./views/desk { Desk }
 import ./views/door { Door }
+import ./views/rules { Rules }
 import ./views/workshop { Workshop }
 
-type Popup = brochure | workshop
+type Popup = brochure | workshop | rules
 
 var popup: Popup? = none
 
 view Page() {
-  <main class="dark">
-    <header class="masthead">
-      <h1>"The Melting Hotel Sentence"</h1>
-      <button class="ghost" on.click={@popup = :brochure}>
-        <Icon name={icons.hotel}/>"Hotels"
-      </button>
-      <button class="ghost" on.click={@popup = :workshop}>
-        <Icon name={icons.pickaxe}/>"Carve your own"
-      </button>
-    </header>
+  <main class="dark" on.keydown={keys.press(event)}>
+    <Masthead/>
     <div class="hotel" class.closed={game.is_closed}>
       <Door/>
-      if not game.is_closed { <Calendar/> }
       <Desk/>
-      if game.is_closed { <Closing/> }
+      if game.is_closed { <Closing/> } else { <Calendar/> }
     </div>
     if @popup == :brochure { <Brochure on.close={@popup = none}/> }
     if @popup == :workshop { <Workshop on.close={@popup = none}/> }
+    if @popup == :rules { <Rules on.close={@popup = none}/> }
     <toasts.ToastList/>
   </main>
+}
+
+view Masthead() {
+  <header class="masthead">
+    <h1>"The Melting Hotel Sentence"</h1>
+    <Opener opens={:brochure} label="Hotels"><Icon name={icons.hotel}/></Opener>
+    <Opener opens={:workshop} label="Carve your own"><Icon name={icons.pickaxe}/></Opener>
+    <Opener opens={:rules} label="How to play"><Icon name={icons.book_open}/></Opener>
+  </header>
+}
+
+view Opener(opens: Popup, label: Str, children: view()) {
+  <button class="ghost" on.click={@popup = opens}>children() {label}</button>
 }

@@ -82,3 +82,17 @@ test "a hint says what to melt, and how far that can lead" {
   tab.click("Hint")
   expect tab.has_text(css(".note"), "but none to the record from here.")
 }
+
+test "the game can be played from the keyboard" {
+  tab = open_page()
+  tab.focus(css("#piece-0"))
+  for _ in 0..6 { tab.press("left") }
+  tab.press("enter")
+  expect over_the_door(tab) == "THE STRANGER SPLAYS THE STINGS"
+  expect tab.is_focused("Melt I, letter 3 of STINGS")
+  tab.press("h")
+  expect tab.has_text(css(".note"), "The concierge sees")
+  tab.press("u")
+  tab.press("u")
+  expect over_the_door(tab) == "THE STRANGER SPLAYS THE STRINGS"
+}

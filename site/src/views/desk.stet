@@ -57,7 +57,8 @@ view Today() {
   <Glossed/>
   <p class="note">
     if game.season.day() == 1 {
-      "Pick a letter to melt it, or the icicles under a word to melt it all. "
+      <b>"Melt one thing a day, and keep the sentence reading properly. "</b>
+      "Pick a letter, or the drop under a word to melt all of it. "
     }
     {advice(game.season.weather())}
   </p>

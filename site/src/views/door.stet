@@ -1,5 +1,6 @@
 // The canvas, and over it an unseen button for each piece of ice.
 import browser
+import widgets/list_keys
 import ../game
 import ../scene/carving { Carving, Goal, Marks, goals_for }
 import ../scene/layout
@@ -67,15 +68,43 @@ pub view Door() {
       aria-label="Over the door: {sentence.written(game.season.sentence())}"
       on.mount={await animate(element)}
     ></canvas>
-    if not game.is_closed {
-      <div class="pieces" role="group" aria-label="The sentence">
-        for name, goal in @goals { <PieceButton name={name} goal={goal}/> }
-      </div>
+    if not game.is_closed { <Pieces/> }
+  </div>
+}
+
+// Tab stops at just one piece, and the arrow keys move among them.
+view Pieces() {
+  var last_focused: Size = 0
+  live current: Size = min(@last_focused, max(@goals.size - 1, 0))
+
+  fn move_focus(event: KeyEvent) {
+    move = list_keys.move_for(event.key, :row) else return
+    next = list_keys.item_after(move, @current, @goals.size, :wrap, _ => true) else return
+    event.prevent_default()
+    Window.focus("piece-{next}")
+  }
+
+  fn choose(melt: Melt) {
+    game.melt(melt)
+    if not game.is_closed { Window.focus("piece-{@current}") }
+  }
+
+  <div class="pieces" role="toolbar" aria-label="The sentence" on.keydown={move_focus(event)}>
+    for i, name in @goals.keys() key name {
+      goal = @goals.get(name) else continue
+      <PieceButton
+        name={name}
+        goal={goal}
+        id="piece-{i}"
+        tabindex={if i == @current { 0 } else { -1 }}
+        on.focus={@last_focused = i}
+        on.click={choose(goal.melt)}
+      />
     }
   </div>
 }
 
-view PieceButton(name: Melt, goal: Goal) {
+view PieceButton(name: Melt, goal: Goal, ...button) {
   <button
     class="plain"
     class.shaded={goal.is_shaded}
@@ -86,6 +115,6 @@ view PieceButton(name: Melt, goal: Goal) {
     style.height="{100.0 * goal.area.height / @stage.height}%"
     on.pointerenter={if not event.touch { @pointed = name }}
     on.pointerleave={@pointed = none}
-    on.click={game.melt(goal.melt)}
+    ...
   ></button>
 }

@@ -1,0 +1,60 @@
+// How to play.
+import widgets/shortcuts
+import ../keys
+import ../vocabulary
+import ./leaflet { Leaflet }
+
+pub view Rules(on.close) {
+  <Leaflet title="How to play" on.close={on.close()}>
+    <div class="rules">
+      <p>
+        "The hotel stays open while the sentence over its door reads properly. Each day you melt "
+        <b>"one letter"</b> " or " <b>"one whole word"</b> ", and the rest stays in order. "
+        "When nothing more can melt, the hotel closes and you get its poem."
+      </p>
+      <p class="example">
+        <samp>"She splays"</samp>
+        " → "
+        <samp>"She plays"</samp>
+        " → "
+        <samp>"He plays"</samp>
+        " → "
+        <samp>"He pays"</samp>
+      </p>
+      <h3>"The sun"</h3>
+      <p>
+        "On a sunny day, only the half of the words nearer the sun can melt. A middle word counts "
+        "for both sides. Watch the forecast, and save something for each sunny day."
+      </p>
+      <h3>"What reads properly"</h3>
+      <p>
+        "The hotel knows {vocabulary.word_count.with_commas()} words, and these shapes of sentence."
+      </p>
+      <ul>
+        <li>"A subject and a verb that agree: " <samp>"The old owl sings"</samp></li>
+        <li>
+          "With an object or a description: "
+          <samp>"We eat pears"</samp> ", "
+          <samp>"Ice is cold"</samp>
+        </li>
+        <li>"With a how or a where: " <samp>"Snow falls softly on the roof"</samp></li>
+        <li>"Two that are joined: " <samp>"I skate and she sleeps"</samp></li>
+        <li>
+          "A command, which needs no subject: "
+          <samp>"Ring the bell"</samp> ", "
+          <samp>"Sing"</samp>
+        </li>
+      </ul>
+      <h3>"The record"</h3>
+      <p>
+        "Every record is a real season, which you can read on closing day. A refused melt costs "
+        "nothing, and you can undo as often as you like."
+      </p>
+      <div class="wide-only">
+        <h3>"Keys"</h3>
+        <p>"Tab to the sentence, move with the arrow keys, and melt with Enter."</p>
+        <shortcuts.Sheet commands={keys.commands}/>
+      </div>
+    </div>
+  </Leaflet>
+}

@@ -1,0 +1,14 @@
+import test_tabs { css }
+import ../judge { find_fault }
+import ../player { open_page }
+import ../sentence { carved }
+
+with test_tabs
+
+test "every example in the rules reads properly" {
+  tab = open_page()
+  tab.click("How to play")
+  examples = tab.texts(css("samp"))
+  expect examples.size == 11
+  for example in examples { expect find_fault(carved(example)) is none }
+}
