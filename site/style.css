@@ -58,7 +58,7 @@ main {
 .record strong { color: var(--sun) }
 
 .calendar li {
-  --warmth: #ffb02e5c;
+  --warmth: #ffb43d80;
   display: grid;
   flex: 1;
   justify-items: center;
@@ -76,8 +76,8 @@ main {
 .calendar [aria-current=true] { color: white; box-shadow: inset 0 0 0 2px var(--ice) }
 
 /* A sunny day is lit on the side that will melt. */
-.calendar .left_sun { background-image: linear-gradient(to right, var(--warmth) 50%, #0000 50%) }
-.calendar .right_sun { background-image: linear-gradient(to left, var(--warmth) 50%, #0000 50%) }
+.calendar .left_sun { background-image: linear-gradient(to right, var(--warmth), #0000 70%) }
+.calendar .right_sun { background-image: linear-gradient(to left, var(--warmth), #0000 70%) }
 .calendar .left_sun svg { margin-right: 50%; color: var(--sun) }
 .calendar .right_sun svg { margin-left: 50%; color: var(--sun) }
 
@@ -101,6 +101,7 @@ main {
 .note { margin: 6px 0 0; color: var(--faint); font-size: 1rem }
 .refusal { color: var(--crack) }
 
+.glossed { text-wrap: wrap }
 .glossed span { display: inline-grid; justify-items: center; margin-right: .35em }
 .glossed span::after { content: attr(data-part); color: var(--faint); font-size: .75rem; font-style: italic; line-height: 1 }
 
@@ -186,3 +187,25 @@ button.ghost:hover { background: var(--edge) }
 .rules :is(p, ul) { margin: 4px 0 }
 .rules samp { color: var(--ice); font: italic 1.1em var(--font-heading) }
 .rules .example { margin-top: 10px; font-size: 1.1rem; text-align: center }
+
+/* views/door.stet changes to its narrow stage at the same width. */
+@media (max-width: 760px) {
+  main { max-width: 480px; padding: 0 8px 12px }
+  .masthead { gap: 0; min-height: 48px }
+  .masthead h1 { font-size: 1.1rem; line-height: 1.1 }
+  .masthead button { padding: 0 10px }
+  .hotel { display: block }
+  .desk { flex-wrap: wrap; margin-top: 8px; padding: 12px }
+  .desk [role=status] { flex-basis: 100% }
+  .desk .row { flex: 1; gap: 6px }
+  .desk button { flex: auto; padding: 0 8px }
+  .line { font-size: 1rem }
+  .note { font-size: .92rem }
+  .calendar { align-items: start; gap: 6px }
+  .calendar ol { display: grid; grid-template-columns: repeat(7, 1fr) }
+  .hotel > .closing { margin: 8px 0 0; padding-inline: 12px }
+}
+
+@media (prefers-reduced-motion: reduce) {
+  .hotel > .closing, .poem li { animation: none }
+}

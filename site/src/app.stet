@@ -39,5 +39,7 @@ view Masthead() {
 }
 
 view Opener(opens: Popup, label: Str, children: view()) {
-  <button class="ghost" on.click={@popup = opens}>children() {label}</button>
+  <button class="ghost" aria-label={label} on.click={@popup = opens}>
+    children() <span class="wide-only">{label}</span>
+  </button>
 }

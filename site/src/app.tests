@@ -1,6 +1,6 @@
 import test_tabs { css }
 import ./hotels
-import ./player { open_page, over_the_door, play }
+import ./player { open_page, over_the_door, play, visit }
 
 with test_tabs
 
@@ -95,4 +95,20 @@ test "the game can be played from the keyboard" {
   tab.press("u")
   tab.press("u")
   expect over_the_door(tab) == "THE STRANGER SPLAYS THE STRINGS"
+}
+
+test "the longest sentence fits a phone, in letters that a finger can hit" {
+  tab = open_page()
+  tab.resize(390, 800)
+  visit(tab, "The Grand Observatory")
+  letter = tab.bounding_box("Melt A, letter 2 of MANY")
+  expect letter.width >= 22.0 and letter.height >= 44.0
+  tab.tap("Melt M, letter 1 of MANY")
+  expect over_the_door(tab) == "ANY SPARKLING PLANETS STARTLED YOUR FRIENDS"
+  expect not tab.overflows_horizontally(css("html"))
+}
+
+test "clicking about at random breaks nothing" {
+  set_time_limit(120s)
+  open_page().run_random_steps(60)
 }

@@ -80,6 +80,7 @@ view Closed() {
         if @short_by == 0 { "That equals the record!" } else { "That beats the record!" }
       </strong>
     }
+    <span class="narrow-only">" Its poem is below."</span>
   </p>
 }
 

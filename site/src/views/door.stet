@@ -40,13 +40,20 @@ fn animate(canvas: HTMLCanvasElement) {
   var last_frame = await Window.next_frame()
   loop {
     now = await Window.next_frame()
-    seconds = (now - last_frame) / 1000.0
+
+    // For someone who wants less motion, each change is over at once and the scenery holds still.
+    (seconds, time) = if Window.matches_media("(prefers-reduced-motion: reduce)") {
+      (10.0, 0.0)
+    } else {
+      ((now - last_frame) / 1000.0, now / 1000.0)
+    }
+
     last_frame = now
     carving.advance(@goals, @marks, seconds, @stage.ground)
     outlook.approach(@todays_outlook, seconds)
     scale = fit_to_screen(canvas)
     pen.set_transform(scale, 0, 0, scale, 0, 0)
-    draw_scene(pen, @stage, outlook, carving, game.hotel.name, now / 1000.0)
+    draw_scene(pen, @stage, outlook, carving, game.hotel.name, time)
   }
 }
 
