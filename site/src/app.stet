@@ -2,6 +2,7 @@ import icons { Icon }
 import widgets/toasts
 import ./game
 import ./keys
+import ./sound
 import ./views/brochure { Brochure }
 import ./views/calendar { Calendar }
 import ./views/closing { Closing }
@@ -35,6 +36,13 @@ view Masthead() {
     <Opener opens={:brochure} label="Hotels"><Icon name={icons.hotel}/></Opener>
     <Opener opens={:workshop} label="Carve your own"><Icon name={icons.pickaxe}/></Opener>
     <Opener opens={:rules} label="How to play"><Icon name={icons.book_open}/></Opener>
+    <button
+      class="ghost"
+      aria-label={if sound.is_on { "Mute" } else { "Unmute" }}
+      on.click={sound.toggle()}
+    >
+      <Icon name={if sound.is_on { icons.volume_2 } else { icons.volume_x }}/>
+    </button>
   </header>
 }
 

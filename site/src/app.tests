@@ -112,3 +112,11 @@ test "clicking about at random breaks nothing" {
   set_time_limit(120s)
   open_page().run_random_steps(60)
 }
+
+test "the page stays muted after a reload" {
+  tab = open_page()
+  tab.click("Mute")
+  tab.reload()
+  tab.click("Unmute")
+  expect tab.is_visible("Mute")
+}

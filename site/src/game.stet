@@ -6,6 +6,7 @@ import ./ledger { Ledger, name_of }
 import ./search { longest_from }
 import ./season { Refusal, Season }
 import ./sentence { Melt }
+import ./sound
 
 // What the front desk has to say about today.
 pub type Notice = quiet | refused(Melt, Refusal) | hinted(Melt, last_day: Int)
@@ -30,9 +31,13 @@ pub fn melt(choice: Melt) {
   var next = @season
   if next.melt(choice) is some(refusal) {
     @notice = :refused(choice, refusal)
-  } else {
-    move_to(next)
+    sound.knock()
+    return
   }
+
+  move_to(next)
+  sound.drip(@season.day())
+  if @is_closed { sound.chime() }
 }
 
 pub fn ask_for_hint() {
