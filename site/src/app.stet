@@ -2,6 +2,7 @@ import icons { Icon }
 import widgets/toasts
 import ./game
 import ./keys
+import ./ledger
 import ./sound
 import ./views/brochure { Brochure }
 import ./views/calendar { Calendar }
@@ -21,7 +22,7 @@ view Page() {
     <div class="hotel" class.closed={game.is_closed}>
       <Door/>
       <Desk/>
-      if game.is_closed { <Closing/> } else { <Calendar/> }
+      if game.is_closed { <Closing key={ledger.name_of(game.season)}/> } else { <Calendar/> }
     </div>
     if @popup == :brochure { <Brochure on.close={@popup = none}/> }
     if @popup == :workshop { <Workshop on.close={@popup = none}/> }

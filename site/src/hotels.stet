@@ -63,6 +63,9 @@ pub fn read_draft(text: Str) -> Draft {
 // Finds the hotel that opens under this sentence, or else builds one.
 pub fn for_sentence(text: Str) -> Hotel? {
   :ready(opening) = read_draft(text) else return none
-  built_in = all().first_where(hotel => hotel.record.lines[0] == opening.sentence())
-  built_in else Hotel { name: "The Carver’s Inn", record: longest_from(opening) }
+  for hotel in take all() {
+    if hotel.record.lines[0] == opening.sentence() { return hotel }
+  }
+
+  Hotel { name: "The Carver’s Inn", record: longest_from(opening) }
 }

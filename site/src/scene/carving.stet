@@ -3,6 +3,7 @@
 // plays.
 import ../season { Season }
 import ../sentence { Letter, Melt }
+import ../weather { Weather }
 import ./layout { Area, lay_out, origins }
 import ./paint { ease, one_if, scatter }
 
@@ -19,10 +20,13 @@ pub type Goals = Map<Melt, Goal>
 pub fn goals_for(season: Season, panel: Area) -> Goals {
   sentence = season.sentence()
   names = origins(season)
+
+  // The sun has set on a hotel that's closed.
+  weather: Weather = if season.is_over() { :cloud } else { season.weather() }
   var goals = Goals()
   for i, spot in lay_out(sentence, panel) {
     letter: Letter? = if spot.melt is :letter(word, at) { sentence[word][at] } else { none }
-    is_shaded = not season.weather().reaches(spot.melt.word_index(), sentence.size)
+    is_shaded = not weather.reaches(spot.melt.word_index(), sentence.size)
     goals[names[i]] = Goal {
       melt: spot.melt,
       label: spot.melt.describe(sentence),

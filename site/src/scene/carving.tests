@@ -32,3 +32,9 @@ test "the ice comes to match the season, even when a melt is interrupted" {
   settle(edit carving, Season.open(carved("SNOW MELTS"), Forecast("-")))
   expect shown(carving) == "SNOWMELTS"
 }
+
+test "nothing is in the shade on closing night" {
+  var carving = Carving {}
+  settle(edit carving, Season.open(carved("HE PAYS"), Forecast("L")))
+  expect shown(carving) == "HEPAYS"
+}

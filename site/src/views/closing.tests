@@ -1,6 +1,6 @@
 import test_tabs { css }
 import ../hotels
-import ../player { close_early, open_page, over_the_door, play }
+import ../player { close_early, open_page, over_the_door, play, visit }
 
 with test_tabs
 
@@ -46,4 +46,14 @@ test "the record can be played on the page" {
   play(tab, hotels.all()[0].record)
   expect tab.texts(css(".note"))
     == ["Nothing more can melt, so the hotel closes after 12 days. That equals the record!"]
+}
+
+test "revealing one hotel's record doesn't give away another's" {
+  tab = open_page()
+  close_early(tab)
+  visit(tab, "Plover Lodge")
+  play(tab, hotels.all()[1].record)
+  tab.click("Reveal the record")
+  visit(tab, "The Stranger’s Rest")
+  expect tab.texts(css(".poem li")) == short_poem
 }

@@ -92,6 +92,8 @@ view Pieces() {
   }
 
   fn choose(melt: Melt) {
+    // A button that's removed never hears the pointer leave.
+    @pointed = none
     game.melt(melt)
     if not game.is_closed { Window.focus("piece-{@current}") }
   }

@@ -1,5 +1,5 @@
 import test_tabs { BrowserTab, TestColor, css, wait }
-import ../player { open_page }
+import ../player { open_page, visit }
 
 with test_tabs
 
@@ -22,6 +22,8 @@ test "the sun is drawn on the side that it melts" {
   tab.click("Melt S, letter 1 of SPLAYS")
   tab.click("Melt L, letter 2 of PLAYS")
   expect suns(tab) == (false, true)
+  visit(tab, "Plover Lodge")
+  expect suns(tab) == (true, false)
 }
 
 // The middle of a T is on its stem.
@@ -47,4 +49,14 @@ test "a letter is drawn under its button, and shows the pointer, a refusal and t
   tab.click("Melt S, letter 1 of SPLAYS")
   tab.click("Melt L, letter 2 of PLAYS")
   expect color_under(tab, left).g < 170 and color_under(tab, right).g > 220
+}
+
+test "a letter that's brought back glows only if it's hinted at" {
+  tab = open_page(address: "/?sentence=sting")  // Only its T can melt.
+  letter = "Melt T, letter 2 of STING"
+  tab.click(letter)
+  tab.click("Undo")
+  expect not is_golden(color_under(tab, letter))
+  tab.click("Hint")
+  expect is_golden(color_under(tab, letter))
 }
