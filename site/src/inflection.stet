@@ -26,11 +26,12 @@ fn before_final_y(stem: Str) -> Str? {
   if is_vowel(try root.bytes.last()) { none } else { root }
 }
 
-// A word of one short syllable doubles its last letter, as DRIP does in DRIPPED.
+// A word of one short syllable doubles its last letter, as DRIP does in DRIPPED. So do the two
+// longer verbs in our lists that stress their last syllable.
 fn doubled(stem: Str) -> Text {
   [.., vowel, last] = stem.bytes else return stem
   is_short = is_vowel(vowel) and stem.bytes.count(is_vowel) == 1 and last is not 'W' | 'X' | 'Y'
-  if is_short { "{stem}{Char(last)}" } else { stem }
+  if is_short or stem is "BEGIN" | "FORGET" { "{stem}{Char(last)}" } else { stem }
 }
 
 expect ["OWL", "FOX", "WITCH", "SKY", "DAY", "GO"].map(with_s)
@@ -41,3 +42,5 @@ expect ["MELT", "DRIP", "STARE", "CRY", "PLAY", "SNOW", "OPEN", "RAIN"].map(with
 
 expect ["SING", "STARE", "SEE", "LIE", "SWIM", "SKI", "GO"].map(with_ing)
   == ["SINGING", "STARING", "SEEING", "LYING", "SWIMMING", "SKIING", "GOING"]
+
+expect ["BEGIN", "FORGET", "VISIT"].map(with_ing) == ["BEGINNING", "FORGETTING", "VISITING"]
