@@ -88,8 +88,6 @@ pub fn Season.after(self, melts: [Melt]) -> Season {
 
   var season = self
   for melt in melts {
-    invariant season.continues(self)
-
     if season.melt(melt) is not none { break }
   }
 

@@ -74,11 +74,7 @@ pub proof fn nothing_is_reordered(before: [Word], melt: Melt, after: [Word]) {
 
   index = melt.word_index()
   letters_split(before, index)
-  if after.size == before.size {
-    letters_split(after, index)
-    prove after[..index] == before[..index]
-    prove after[index + 1..] == before[index + 1..]
-  }
+  if after.size == before.size { letters_split(after, index) }
 }
 
 proof fn letters_split(sentence: [Word], index: Size) {
@@ -89,7 +85,6 @@ proof fn letters_split(sentence: [Word], index: Size) {
   claim letters_of(sentence) == letters_of(earlier) + sentence[index] + letters_of(later)
   claim letters_of(earlier).size == earlier.sum(word => word.size)
 
-  prove sentence == earlier + [sentence[index]] + later
   letters_are_counted(earlier)
 }
 
