@@ -30,6 +30,9 @@ test "the record's poem has a line for each day that's advertised" {
   tab.click("Reveal the record")
   expect tab.count(css(".poem li")) == 12
   expect tab.texts(css(".dates")) == ["21 March to 1 April"]
+  tab.click("Copy the poem")
+  expect tab.copied()
+    == "The Stranger’s Rest\n21 March to 1 April\n\n{tab.texts(css(".poem li")).join("\n")}\n"
 }
 
 test "Undo opens a closed hotel again" {
@@ -46,6 +49,8 @@ test "the record can be played on the page" {
   play(tab, hotels.all()[0].record)
   expect tab.texts(css(".note"))
     == ["Nothing more can melt, so the hotel closes after 12 days. That equals the record!"]
+  tab.click("Hotels")
+  expect tab.texts(css(".score.matched")) == ["12 of 12 days"]
 }
 
 test "revealing one hotel's record doesn't give away another's" {

@@ -1,5 +1,5 @@
 import test_tabs { BrowserTab, TestColor, css, wait }
-import ../player { open_page, visit }
+import ../player { close_early, open_page, visit }
 
 with test_tabs
 
@@ -59,4 +59,14 @@ test "a letter that's brought back glows only if it's hinted at" {
   expect not is_golden(color_under(tab, letter))
   tab.click("Hint")
   expect is_golden(color_under(tab, letter))
+}
+
+test "night falls when the hotel closes, and lifts when it opens again" {
+  tab = open_page()
+  close_early(tab)
+  wait(3s)
+  expect color_on_stage(tab, 300.0, 4.0).b < 100
+  tab.click("Start over")
+  wait(2s)
+  expect color_on_stage(tab, 300.0, 4.0).b > 180
 }
