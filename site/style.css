@@ -52,10 +52,19 @@ main {
 /* The calendar */
 
 .calendar { display: flex; align-items: center; gap: 16px; margin-top: 12px }
-.calendar ol { display: flex; flex: 1; gap: 3px; margin: 0; padding: 0; list-style: none }
 .figure { min-width: 2.6rem; margin: 0; color: var(--faint); font-size: .8rem; text-align: center }
 .figure strong { display: block; color: var(--ice); font: 1.9rem/1 var(--font-heading) }
 .record strong { color: var(--sun) }
+
+.calendar ol {
+  display: grid;
+  grid-template-columns: repeat(auto-fit, minmax(34px, 1fr));
+  flex: 1;
+  gap: 3px;
+  margin: 0;
+  padding: 0;
+  list-style: none;
+}
 
 .calendar li {
   --warmth: #ffb43d80;
@@ -187,6 +196,11 @@ button.ghost:hover { background: var(--edge) }
 .rules :is(p, ul) { margin: 4px 0 }
 .rules samp { color: var(--ice); font: italic 1.1em var(--font-heading) }
 .rules .example { margin-top: 10px; font-size: 1.1rem; text-align: center }
+
+@media (760px < width <= 1050px) {
+  .hotel > .closing { margin: 10px 10px 0; padding-inline: 10px }
+  .poem { font-size: .9rem }
+}
 
 /* views/door.stet changes to its narrow stage at the same width. */
 @media (max-width: 760px) {

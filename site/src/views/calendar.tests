@@ -1,5 +1,5 @@
 import test_tabs { css }
-import ../player { open_page }
+import ../player { open_page, visit }
 
 with test_tabs
 
@@ -13,4 +13,12 @@ test "the calendar shows today, the record and the weather up to it" {
   expect tab.count(css(".calendar li")) == 12
   expect tab.texts(css(".calendar li:not(.cloud)"))
     == ["3 Sun on the right", "6 Sun on the left", "10 Sun on the right"]
+}
+
+test "the longest forecast fits a tablet" {
+  tab = open_page()
+  tab.resize(780, 1000)
+  visit(tab, "The Grand Observatory")
+  expect tab.count(css(".calendar li")) == 26
+  expect not tab.overflows_horizontally(css("html"))
 }
