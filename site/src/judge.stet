@@ -1,7 +1,7 @@
 // Decides whether a sentence reads properly, and if it doesn't, finds the word that's at fault.
 import ./grammar { Reading }
 import ./sentence { Word }
-import ./vocabulary { is_known, roles, takes_an }
+import ./vocabulary { Role, is_known, roles, takes_an }
 
 // A fault of grammar comes with the ways to read the words before it, from which it's explained.
 pub type Fault =
@@ -30,17 +30,22 @@ pub spec fn reads_properly(sentence: [Word]) -> Bool {
 }
 
 // Whether a fault tells the truth: it names the first unknown word, or else the very word at which
-// the last reading gave out.
+// the last reading gave out. The grammar is only blamed if every word is known.
 pub spec fn Fault.is_true_of(self, sentence: [Word]) -> Bool {
+  is_all_known = sentence.all(word => is_known(word))
   match self {
     :unknown(at) => at < sentence.size
       and not is_known(sentence[at])
       and sentence[..at].all(word => is_known(word))
-    :misplaced(at, _) => at < sentence.size
-      and not readings_of(sentence[..at]).is_empty()
+    :misplaced(at, before) => is_all_known
+      and at < sentence.size
+      and before == readings_of(sentence[..at])
+      and not before.is_empty()
       and readings_of(sentence[..at + 1]).is_empty()
-    :unfinished(_) => not readings_of(sentence).is_empty()
-      and not readings_of(sentence).any(way => way.is_complete())
+    :unfinished(before) => is_all_known
+      and before == readings_of(sentence)
+      and not before.is_empty()
+      and not before.any(way => way.is_complete())
   }
 }
 
@@ -48,6 +53,9 @@ pub fn find_fault(sentence: [Word]) -> Fault? {
   claim (result is none) == reads_properly(sentence)
   claim if result is some(fault) { fault.is_true_of(sentence) }
   claim if sentence.is_empty() { result is not none }
+
+  // Nobody is sent to look for a slip of grammar when it's a word that the hotel doesn't know.
+  claim (result is some(:unknown(_))) == sentence.any(word => not is_known(word))
 
   if sentence.find_where(word => not is_known(word)) is some(at) { return :unknown(at) }
 
@@ -75,17 +83,35 @@ proof fn no_reading_comes_back(sentence: [Word], count: Size) {
   if count < sentence.size { no_reading_comes_back(sentence[..sentence.size - 1], count) }
 }
 
+spec fn leads_to(readings: [Reading], choices: [Role], next: Reading) -> Bool {
+  choices.any(role => readings.any(reading => reading.follow(role) == next))
+}
+
 // A word may have several roles, so every reading is carried along until it gives out.
 fn read_on(readings: [Reading], previous: read Word?, word: Word) -> List<Reading> {
   claim if readings.is_empty() { result.is_empty() }
+
+  // `readings_of` relies on this too, so no reading may be lost here, or made up.
+  spec is_blocked = previous is some(article) and is_wrong_article(article, word)
+  claim every way: Reading {
+    result.has(way) == (not is_blocked and leads_to(readings, roles(word), way))
+  }
 
   var found = List<Reading>()
   if readings.is_empty() or previous is some(article) and is_wrong_article(article, word) {
     return found
   }
 
-  for role in roles(word) {
-    for reading in readings {
+  choices = roles(word)
+  for i, role in choices {
+    invariant every way: Reading { found.has(way) == leads_to(readings, choices[..i], way) }
+
+    spec earlier = found
+    for j, reading in readings {
+      invariant every way: Reading {
+        found.has(way) == (earlier.has(way) or readings[..j].any(it => it.follow(role) == way))
+      }
+
       if reading.follow(role) is some(next) and not found.has(next) { found.push(next) }
     }
   }

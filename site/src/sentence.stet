@@ -110,6 +110,8 @@ pub fn parse(text: Str) -> Sentence? {
 pub fn carved(text: Str) -> Sentence { parse(text) else panic("only A to Z can be carved") }
 
 pub fn spell(letters: [Letter]) -> Text {
+  claim result.bytes == letters
+
   var text = ""
   for letter in letters { text.push(letter) }
   text
