@@ -42,6 +42,24 @@ test "on a sunny day, the shaded side won't melt" {
   expect over_the_door(tab) == "THE STRANGER PAYS THE STINGS"
 }
 
+test "on a sunny day, the shade is blamed only on the shaded side" {
+  tab = open_page()
+  tab.click("Melt S, letter 1 of SPLAYS")
+  tab.click("Melt L, letter 2 of PLAYS")
+  tab.click("Melt I, letter 4 of STRINGS")
+  expect tab.texts(css(".refusal")) == ["STRNGS isn’t a word that the hotel knows."]
+  tab.click("Melt E, letter 7 of STRANGER")
+  expect tab.texts(css(".refusal"))
+    == ["STRANGER is in the shade. The sun is on the right, so only the last half can melt."]
+
+  visit(tab, "Plover Lodge")
+  tab.click("Melt O, letter 2 of GOLD")
+  expect tab.texts(css(".refusal")) == ["GLD isn’t a word that the hotel knows."]
+  tab.click("Melt the word NEVER")
+  expect tab.texts(css(".refusal"))
+    == ["NEVER is in the shade. The sun is on the left, so only the first half can melt."]
+}
+
 test "Undo takes back one day, and Start over takes back all of them" {
   tab = open_page()
   expect tab.is_disabled("Undo") and tab.is_disabled("Start over")

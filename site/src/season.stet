@@ -32,11 +32,21 @@ pub fn Season.open(opening: Sentence, forecast: Forecast) -> Season {
 }
 
 // Today's number, which is also how many days the hotel has been open.
-pub fn Season.day(self) -> Int { @lines.size }
+pub fn Season.day(self) -> Int {
+  // Every score and record is read from here, and each day but the first was earned by a melt.
+  claim result == @melts.size + 1
+
+  @lines.size
+}
 
 pub fn Season.sentence(self) -> read Sentence { @lines[@melts.size] }
 
-pub fn Season.weather(self) -> Weather { @forecast.on(@day()) }
+pub fn Season.weather(self) -> Weather {
+  // It's the weather that the type's claim holds the next melt to, and nothing stricter.
+  claim result == @forecast.on(@melts.size + 1)
+
+  @forecast.on(@day())
+}
 
 pub spec fn is_allowed(sentence: [Word], weather: Weather, melt: Melt) -> Bool {
   melt.fits(sentence)
@@ -44,12 +54,23 @@ pub spec fn is_allowed(sentence: [Word], weather: Weather, melt: Melt) -> Bool {
     and reads_properly(melted(sentence, melt))
 }
 
+// No two of these hold at once, so a refused melt has just one true reason.
+pub spec fn Refusal.is_true_of(self, sentence: [Word], weather: Weather, melt: Melt) -> Bool {
+  is_warm = weather.reaches(melt.word_index(), sentence.size)
+  match self {
+    :not_there => not melt.fits(sentence)
+    :shaded => melt.fits(sentence) and not is_warm
+    :unreadable(fault) =>
+      melt.fits(sentence) and is_warm and fault.is_true_of(melted(sentence, melt))
+  }
+}
+
 pub fn refusal(sentence: [Word], weather: Weather, melt: Melt) -> Refusal? {
   claim (result is none) == is_allowed(sentence, weather, melt)
-  claim if result is some(:shaded) { not weather.reaches(melt.word_index(), sentence.size) }
-  claim if result is some(:unreadable(fault)) {
-    melt.fits(sentence) and fault.is_true_of(melted(sentence, melt))
-  }
+  claim if result is some(reason) { reason.is_true_of(sentence, weather, melt) }
+
+  // Nobody is told that a word is in the shade on a day with no sun.
+  claim if weather == :cloud and melt.fits(sentence) { result is none | some(:unreadable(_)) }
 
   if not melt.fits(sentence) { return :not_there }
   if not weather.reaches(melt.word_index(), sentence.size) { return :shaded }
@@ -59,6 +80,7 @@ pub fn refusal(sentence: [Word], weather: Weather, melt: Melt) -> Refusal? {
 // Moves on by a day, or returns why not.
 pub fn Season.melt(edit self, melt: Melt) -> Refusal? {
   claim (result is none) == is_allowed(old @sentence(), old @weather(), melt)
+  claim if result is some(reason) { reason.is_true_of(@sentence(), @weather(), melt) }
   claim if result is none {
     @melts == old @melts + [melt] and @lines[..@melts.size] == old @lines
   } else {

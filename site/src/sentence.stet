@@ -23,6 +23,13 @@ pub fn Melt.fits(self, sentence: [Word]) -> Bool {
   }
 }
 
+// The rules trust `fits`, so it mustn't put any piece of the sentence out of reach.
+pub proof fn every_piece_fits(sentence: [Word], word: Size, at: Size) {
+  require word < sentence.size, at < sentence[word].size
+  claim Melt.word(word).fits(sentence) and Melt.word(word).word_index() == word
+  claim Melt.letter(word, at).fits(sentence) and Melt.letter(word, at).word_index() == word
+}
+
 // The letters that this melt takes, as a range of all the sentence's letters, without its spaces.
 pub fn Melt.span(self, sentence: [Word]) -> (Int, Int) {
   require @fits(sentence)

@@ -48,5 +48,12 @@ pub fn Forecast.on(self, day: Int) -> Weather {
   @days[(day - 1) % @days.size]
 }
 
+// The forecast's days come in their order, and then start again.
+pub proof fn forecast_repeats(forecast: Forecast, day: Size) {
+  require day >= 1
+  claim if day <= forecast.days.size { forecast.on(day) == forecast.days[day - 1] }
+  claim forecast.on(day + forecast.days.size) == forecast.on(day)
+}
+
 expect [1, 2, 3, 4, 5].map(day => Forecast("-LR").on(day))
   == [:cloud, :left_sun, :right_sun, :cloud, :left_sun]
