@@ -100,6 +100,7 @@ pub fn Season.melt(edit self, melt: Melt) -> Refusal? {
 pub fn Season.back_to(self, day: Int) -> Season {
   require 1 <= day <= @day()
   claim result.lines == @lines[..day] and result.forecast == @forecast
+  claim result.melts == @melts[..day - 1]
 
   Season { forecast: @forecast, lines: @lines[..day], melts: @melts[..day - 1] }
 }
@@ -108,8 +109,17 @@ pub fn Season.back_to(self, day: Int) -> Season {
 pub fn Season.after(self, melts: [Melt]) -> Season {
   claim result.continues(self)
 
+  // They're played in order, and one is left over only if the rules forbid it.
+  spec played = result.day() - @day()
+  claim played <= melts.size and result.melts == @melts + melts[..played]
+  claim if played < melts.size {
+    not is_allowed(result.sentence(), result.weather(), melts[played])
+  }
+
   var season = self
-  for melt in melts {
+  for i, melt in melts {
+    invariant season.continues(self) and season.melts == @melts + melts[..i]
+
     if season.melt(melt) is not none { break }
   }
 
@@ -120,6 +130,29 @@ pub spec fn Season.continues(self, earlier: Season) -> Bool {
   @forecast == earlier.forecast
     and @lines.size >= earlier.lines.size
     and @lines[..earlier.lines.size] == earlier.lines
+}
+
+// Whether both are tries at one puzzle, so that it's fair to compare their days.
+pub spec fn Season.opens_like(self, other: Season) -> Bool {
+  @lines[0] == other.lines[0] and @forecast == other.forecast
+}
+
+// A season's melts are all that has to be kept, since playing them again gives back the whole of
+// it.
+pub proof fn replay_is_exact(opening: Season, season: Season) {
+  require opening.day() == 1, season.opens_like(opening)
+  claim opening.after(season.melts) == season
+
+  replayed = opening.after(season.melts)
+  same_melts_leave_same_lines(replayed, season, replayed.melts.size)
+}
+
+proof fn same_melts_leave_same_lines(one: Season, other: Season, count: Size) {
+  require one.opens_like(other), count <= one.melts.size, count <= other.melts.size
+  require every i in 0..count { one.melts[i] == other.melts[i] }
+  claim every i in 0..=count { one.lines[i] == other.lines[i] }
+
+  if count > 0 { same_melts_leave_same_lines(one, other, count - 1) }
 }
 
 pub fn allowed_melts(sentence: [Word], weather: Weather) -> List<Melt> {
