@@ -124,7 +124,49 @@ pub fn spell(letters: [Letter]) -> Text {
   text
 }
 
-pub fn written(sentence: [Word]) -> Text { sentence.map(word => spell(word)).join(" ") }
+// The words in their order, with a space between each and the next.
+pub spec fn spaced(sentence: [Word]) -> [u8] {
+  last = sentence.last() else return []
+  if sentence.size == 1 { last } else { spaced(sentence[..sentence.size - 1]) + " " + last }
+}
+
+pub fn written(sentence: [Word]) -> Text {
+  claim result.bytes == spaced(sentence)
+
+  spellings = sentence.map(word => spell(word))
+  proof joining_spaces(spellings, sentence)
+  spellings.join(" ")
+}
+
+proof fn joining_spaces(spellings: [Text], sentence: [Word]) {
+  require spellings.size == sentence.size
+  require every i in 0..sentence.size { spellings[i].bytes == sentence[i] }
+  claim spellings.join(" ") == spaced(sentence)
+
+  if sentence.size > 0 { joining_spaces(spellings[..sentence.size - 1], sentence[..sentence.size - 1]) }
+}
+
+// No two sentences are written alike, so a hotel can be known by its text.
+pub proof fn text_tells_sentences_apart(one: [Word], other: [Word]) {
+  claim if spaced(one) == spaced(other) { one == other }
+
+  spaces_part_the_words(one)
+  spaces_part_the_words(other)
+}
+
+proof fn spaces_part_the_words(sentence: [Word]) {
+  spec parts = spaced(sentence).parts(' ')
+  claim spaced(sentence).is_empty() == sentence.is_empty()
+  claim if sentence.size > 0 {
+    parts.size == sentence.size and every i in 0..parts.size { parts[i] == sentence[i] }
+  }
+
+  if sentence.last() is some(last) {
+    earlier = sentence[..sentence.size - 1]
+    spaces_part_the_words(earlier)
+    parts_join(spaced(earlier), ' ', last)
+  }
+}
 
 pub fn Melt.describe(self, sentence: [Word]) -> Text {
   require @fits(sentence)

@@ -45,6 +45,26 @@ test "two tabs that play at once keep each other's bests" {
   expect scores(second)[..2] == ["3 of 12 days", "2 of 14 days"]
 }
 
+test "a tab that's behind at the same hotel doesn't shorten the best" {
+  (first, second) = (open_page(), open_page())
+  close_early(first)
+  second.click("Melt P, letter 2 of SPLAYS")
+  first.reload()
+  expect over_the_door(first) == "THE STRANGER SLAYS THE STRINGS"
+  expect scores(first)[0] == "5 of 12 days"
+}
+
+test "a ledger that's edited by hand counts only up to its first forbidden melt" {
+  // The fourth melt names a word that isn't there, and the fifth would be allowed without it.
+  melts = `[{"letter":[2,0]},{"letter":[2,1]},{"word":3},{"word":99},{"word":3}]`
+  entry = `{"current":[{"letter":[2,1]},{"word":1}],"best":` + melts + `}`
+  tab = open_page()
+  tab.store(:local, "ledger", `{"entries":{"THE STRANGER SPLAYS THE STRINGS":` + entry + `}}`)
+  tab.reload()
+  expect over_the_door(tab) == "THE STRANGER SLAYS THE STRINGS"
+  expect scores(tab)[..2] == ["4 of 12 days", "Record: 14 days"]
+}
+
 test "the game goes on when the ledger can't be read or written" {
   tab = open_page()
   tab.store(:local, "ledger", "slush")
