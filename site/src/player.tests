@@ -1,6 +1,7 @@
 // Steps that the page's tests share.
 import test_tabs { BrowserTab, css, open_tab }
 import ./season { Season }
+import ./sentence { Melt, Word }
 
 pub fn open_page(address: Str = "/") -> BrowserTab {
   tab = open_tab(address)
@@ -20,14 +21,15 @@ pub fn close_early(tab: BrowserTab) {
   tab.click("Melt the word STRINGS")
 }
 
-// Plays a season by its buttons, which are in reading order, with each word's after its letters.
+// The buttons are in reading order, with each word's after its letters.
+pub fn click_piece(tab: BrowserTab, line: [Word], melt: Melt) {
+  earlier = line[..melt.word_index()].sum(word => word.size + 1)
+  within = if melt is :letter(_, at) { at } else { line[melt.word_index()].size }
+  tab.click(css(".pieces button:nth-child({earlier + within + 1})"))
+}
+
 pub fn play(tab: BrowserTab, season: Season) {
-  for day, melt in season.melts {
-    line = season.lines[day]
-    earlier = line[..melt.word_index()].sum(word => word.size + 1)
-    within = if melt is :letter(_, at) { at } else { line[melt.word_index()].size }
-    tab.click(css(".pieces button:nth-child({earlier + within + 1})"))
-  }
+  for day, melt in season.melts { click_piece(tab, season.lines[day], melt) }
 }
 
 pub fn visit(tab: BrowserTab, hotel: Str) {

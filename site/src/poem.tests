@@ -10,4 +10,17 @@ test "each line marks what melted from it" {
   ]
 }
 
+test "a word of one letter can be what melts, at the very start of its line" {
+  season = Season.open(carved("O I SING"), Forecast("-")).after([:letter(0, 0), :word(0)])
+  expect verses(season) == [
+    Verse { before: "", melting: "O", after: " I sing," },
+    Verse { before: "", melting: "I", after: " sing," },
+    Verse { before: "Sing." },
+  ]
+}
+
+test "a hotel that closes on its first day has a poem of one line" {
+  expect as_text("Inn", Season.open(carved("GO"), Forecast("-"))) == "Inn\n21 March\n\nGo.\n"
+}
+
 expect [1, 11, 12, 41, 42].map(date_of) == ["21 March", "31 March", "1 April", "30 April", "1 May"]

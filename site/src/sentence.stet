@@ -143,7 +143,9 @@ proof fn joining_spaces(spellings: [Text], sentence: [Word]) {
   require every i in 0..sentence.size { spellings[i].bytes == sentence[i] }
   claim spellings.join(" ") == spaced(sentence)
 
-  if sentence.size > 0 { joining_spaces(spellings[..sentence.size - 1], sentence[..sentence.size - 1]) }
+  if sentence.size > 0 {
+    joining_spaces(spellings[..sentence.size - 1], sentence[..sentence.size - 1])
+  }
 }
 
 // No two sentences are written alike, so a hotel can be known by its text.

@@ -1,6 +1,6 @@
 import test_tabs { css }
 import ../hotels
-import ../player { close_early, open_page, over_the_door, play, visit }
+import ../player { click_piece, close_early, open_page, over_the_door, play, visit }
 
 with test_tabs
 
@@ -51,6 +51,21 @@ test "the record can be played on the page" {
     == ["Nothing more can melt, so the hotel closes after 12 days. That equals the record!"]
   tab.click("Hotels")
   expect tab.texts(css(".score.matched")) == ["12 of 12 days"]
+}
+
+test "both poems have each sentence that was over the door, in order" {
+  tab = open_page()
+  record = hotels.all()[0].record
+  var displayed: List<Text> = [over_the_door(tab)]
+  for day, melt in record.melts {
+    click_piece(tab, record.lines[day], melt)
+    displayed.push(over_the_door(tab))
+  }
+
+  for author in ["Reveal the record", "Your poem"] {
+    tab.click(author)
+    expect tab.texts(css(".poem li")).join(" ").upper_ascii() == "{displayed.join(", ")}."
+  }
 }
 
 test "revealing one hotel's record doesn't give away another's" {
