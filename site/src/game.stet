@@ -3,21 +3,18 @@ import router
 import storage
 import ./hotels { Hotel }
 import ./ledger { Ledger, name_of }
-import ./search { longest_from }
-import ./season { Refusal, Season }
 import ./sentence { Melt }
 import ./sound
-
-// What the front desk has to say about today.
-pub type Notice = quiet | refused(Melt, Refusal) | hinted(Melt, last_day: Int)
+import ./stay { Stay }
 
 pub live built_in = hotels.all()
 live saved = storage.slot("ledger", Ledger {})
 
-pub var hotel: Hotel = first_hotel()
-pub var season: Season = @saved.value.current(@hotel.opening())
-pub var notice = Notice.quiet
+var stay = Stay(first_hotel(), @saved.value)
 
+pub live hotel = @stay.hotel
+pub live season = @stay.season
+pub live notice = @stay.notice
 pub live is_closed = @season.is_over()
 
 fn first_hotel() -> Hotel {
@@ -28,34 +25,34 @@ fn first_hotel() -> Hotel {
 pub fn best_at(place: Hotel) -> Int { @saved.value.best(place.opening()).day() }
 
 pub fn melt(choice: Melt) {
-  var next = @season
-  if next.melt(choice) is some(refusal) {
-    @notice = :refused(choice, refusal)
+  if not @stay.melt(choice) {
     sound.knock()
     return
   }
 
-  move_to(next)
+  save()
   sound.drip(@season.day())
   if @is_closed { sound.chime() }
 }
 
-pub fn ask_for_hint() {
-  longest = longest_from(@season)
-  if longest.melts.get(@season.melts.size) is some(next) { @notice = :hinted(next, longest.day()) }
-}
+pub fn ask_for_hint() { @stay.ask_for_hint() }
 
 pub fn undo() {
-  if @season.day() > 1 { move_to(@season.back_to(@season.day() - 1)) }
+  if @season.day() > 1 { go_back_to(@season.day() - 1) }
 }
 
-pub fn start_over() { move_to(@hotel.opening()) }
+pub fn start_over() { go_back_to(1) }
 
-// Each hotel is found as it was left. The address names it, and so is a link to share.
+fn go_back_to(day: Int) {
+  @stay.go_back_to(day)
+  save()
+}
+
+// The address names the hotel, and so is a link to share.
 pub fn visit(take place: Hotel) {
-  move_to(@saved.value.current(place.opening()))
-  router.replace("?sentence={name_of(place.record).lower_ascii()}")
-  @hotel = place
+  @stay = Stay(place, @saved.value)
+  save()
+  router.replace("?sentence={name_of(@season).lower_ascii()}")
 }
 
 pub fn visit_next() {
@@ -63,8 +60,7 @@ pub fn visit_next() {
   visit(@built_in[(here + 1) % @built_in.size])
 }
 
-fn move_to(take next: Season) {
-  @saved.change(it => it.note(next))
-  @season = next
-  @notice = :quiet
+fn save() {
+  played = @season
+  @saved.change(it => it.note(played))
 }

@@ -102,7 +102,7 @@ pub fn Season.back_to(self, day: Int) -> Season {
   claim result.lines == @lines[..day] and result.forecast == @forecast
   claim result.melts == @melts[..day - 1]
 
-  Season { forecast: @forecast, lines: @lines[..day], melts: @melts[..day - 1] }
+  Season { forecast: copy @forecast, lines: @lines[..day], melts: @melts[..day - 1] }
 }
 
 // Plays melts that aren't trusted, such as saved ones, up to the first that's refused.

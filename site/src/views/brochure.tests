@@ -36,6 +36,29 @@ test "closing day leads on to the next hotel" {
   expect over_the_door(tab) == "THESE GOLD PLOVERS NEVER SWING THERE"
 }
 
+test "each hotel brings its own record, and leaves the last one's hint or refusal behind" {
+  tab = open_page()
+  tab.click(each("Hint", "Melt S, letter 1 of STRANGER"))
+  expect tab.count(css(".desk .note strong, .refusal")) == 1
+  visit(tab, "Plover Lodge")
+  expect tab.count(css(".desk .note strong, .refusal")) == 0
+  tab.click("Melt G, letter 1 of GOLD")
+  tab.click("Start over")
+  expect over_the_door(tab) == "THESE GOLD PLOVERS NEVER SWING THERE"
+  expect tab.texts(css(".today, .record")) == ["Day 1", "Record 14"]
+}
+
+test "Undo and Start over last through a reload" {
+  tab = open_page()
+  close_early(tab)
+  tab.click("Undo")
+  tab.reload()
+  expect over_the_door(tab) == "THE STRANGER PAYS STRINGS"
+  tab.click("Start over")
+  tab.reload()
+  expect over_the_door(tab) == "THE STRANGER SPLAYS THE STRINGS"
+}
+
 test "two tabs that play at once keep each other's bests" {
   (first, second) = (open_page(), open_page())
   visit(second, "Plover Lodge")
