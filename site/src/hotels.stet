@@ -1,7 +1,7 @@
 // The hotels that there are to keep open.
-import ./judge { Fault, find_fault }
+import ./judge { Fault, find_fault, reads_properly }
 import ./search { longest_from }
-import ./season { Season }
+import ./season { Season, is_allowed }
 import ./sentence { Melt, Sentence, carved, letter_count, parse }
 import ./weather { Forecast }
 
@@ -51,9 +51,27 @@ const own_weather = "--L-R--"
 // What became of a sentence that someone typed.
 pub type Draft = uncarvable | too_long | faulty(Sentence, Fault) | frozen_solid | ready(Season)
 
+fn typed_words(text: Str) -> Sentence? {
+  parse(text.replace(",", " ").replace(".", " ").replace("!", " "))
+}
+
 pub fn read_draft(text: Str) -> Draft {
-  sentence =
-    parse(text.replace(",", " ").replace(".", " ").replace("!", " ")) else return :uncarvable
+  // Each verdict is true of the words that were typed.
+  spec typed = typed_words(text)
+  claim match result {
+    :uncarvable => typed is none
+    :too_long => typed is some(words) and letter_count(words) > 44
+    :faulty(words, fault) => typed == words and fault.is_true_of(words)
+    :frozen_solid => typed is some(words)
+      and reads_properly(words)
+      and every melt: Melt { not is_allowed(words, :cloud, melt) }
+    :ready(ready) => ready.day() == 1
+      and typed == ready.sentence()
+      and letter_count(ready.sentence()) <= 44
+      and not ready.is_over()
+  }
+
+  sentence = typed_words(text) else return :uncarvable
   if letter_count(sentence) > most_letters { return :too_long }
   if find_fault(sentence) is some(fault) { return :faulty(sentence, fault) }
   opening = opened(sentence, Forecast(own_weather))
@@ -62,6 +80,9 @@ pub fn read_draft(text: Str) -> Draft {
 
 // Finds the hotel that opens under this sentence, or else builds one.
 pub fn for_sentence(text: Str) -> Hotel? {
+  claim (result is not none) == (read_draft(text) is :ready(_))
+  claim if result is some(found) { typed_words(text) == found.record.lines[0] }
+
   :ready(opening) = read_draft(text) else return none
   for hotel in take all() {
     if hotel.record.lines[0] == opening.sentence() { return hotel }
