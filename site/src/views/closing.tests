@@ -1,6 +1,7 @@
 import test_tabs { css }
 import ../hotels
 import ../player { click_piece, close_early, open_page, over_the_door, play, visit }
+import ../search { longest_from }
 
 with test_tabs
 
@@ -51,6 +52,35 @@ test "the record can be played on the page" {
     == ["Nothing more can melt, so the hotel closes after 12 days. That equals the record!"]
   tab.click("Hotels")
   expect tab.texts(css(".score.matched")) == ["12 of 12 days"]
+}
+
+test "a carved sentence's record can be beaten, and the desk says so" {
+  set_time_limit(120s)
+
+  // The page's own search finds 21 days for this one, and a wider search finds 23.
+  text = "these cold beasts startled their planets there"
+  hotel = hotels.for_sentence(text) else panic("it reads properly")
+  better = longest_from(hotel.opening(), width: 1500)
+  tab = open_page(address: "/?sentence={text.replace(" ", "+")}")
+  play(tab, better.back_to(22))
+  expect tab.texts(css(".today, .record")) == ["Day 22", "Record 21"]
+  expect tab.texts(css(".calendar [aria-current=true]")) == ["22 Cloudy"]
+
+  click_piece(tab, better.lines[21], better.melts[21])
+  expect tab.texts(css(".note"))
+    == ["Nothing more can melt, so the hotel closes after 23 days. That beats the record!"]
+  expect tab.count(css(".poem li")) == 23
+  tab.click("Reveal the record")
+  expect tab.count(css(".poem li")) == 21
+}
+
+test "a season that's one day short doesn't equal the record" {
+  tab = open_page(address: "/?sentence=she+splays")
+  tab.click("Melt S, letter 1 of SHE")
+  tab.click("Melt S, letter 1 of SPLAYS")
+  expect tab.texts(css(".note")) == [
+    "Nothing on the sunny side can melt, so the hotel closes after 3 days. The record is 1 day longer.",
+  ]
 }
 
 test "both poems have each sentence that was over the door, in order" {
