@@ -115,7 +115,11 @@ pub view Faulty(words: Sentence, fault: Fault) {
   <p class="line">
     for index, word in words key index {
       if index > 0 { " " }
-      if fault.word_index() == index { <mark>{spell(word)}</mark> } else { {spell(word)} }
+      if fault.word_index() == index {
+        <mark>{spell(word)}</mark>
+      } else {
+        <span>{spell(word)}</span>
+      }
     }
     if fault is :unfinished(_) { " " <mark>"…"</mark> }
   </p>
