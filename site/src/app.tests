@@ -138,3 +138,25 @@ test "the page stays muted after a reload" {
   tab.click("Unmute")
   expect tab.is_visible("Mute")
 }
+
+const style_sheet: Str = embed "../style.css"
+
+// The selectors of the rules that have this declaration.
+fn selectors_with(styles: Str, declaration: Str) -> List<Text> {
+  var found = List<Text>()
+  for rule in styles.split('}') {
+    (selectors, some(body)) = rule.cut('{') else continue
+    if not body.contains(declaration) { continue }
+    for selector in selectors.split(',') { found.push(selector.trim()) }
+  }
+
+  found.sorted()
+}
+
+// A test's steps finish any CSS animation, so this reads the style sheet in place of the page.
+test "every CSS animation is turned off for someone who wants less motion" {
+  (usual, reduced) = style_sheet.cut_text("@media (prefers-reduced-motion: reduce) \{")
+  animated = selectors_with(usual, "animation:")
+  expect animated.has(".poem li")
+  expect selectors_with(reduced else "", "animation: none") == animated
+}

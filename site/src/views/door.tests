@@ -27,14 +27,18 @@ test "the sun is drawn on the side that it melts" {
 }
 
 // The middle of a T is on its stem.
-fn color_under(tab: BrowserTab, button: Str) -> TestColor {
-  wait(2s)
+fn color_now_under(tab: BrowserTab, button: Str) -> TestColor {
   (area, canvas) = (tab.bounding_box(button), tab.bounding_box(css("canvas")))
   tab.color_at(
     css("canvas"),
     area.x - canvas.x + area.width / 2.0,
     area.y - canvas.y + area.height * 0.7,
   )
+}
+
+fn color_under(tab: BrowserTab, button: Str) -> TestColor {
+  wait(2s)
+  color_now_under(tab, button)
 }
 
 test "a letter is drawn under its button, and shows the pointer, a refusal and the shade" {
@@ -69,4 +73,44 @@ test "night falls when the hotel closes, and lifts when it opens again" {
   tab.click("Start over")
   wait(2s)
   expect color_on_stage(tab, 300.0, 4.0).b > 180
+}
+
+// A row of points through the northern lights, and one through the letters.
+fn samples(tab: BrowserTab) -> List<TestColor> {
+  [110.0, 340.0].flat_map(
+    y => List.filled_by(12, i => color_on_stage(tab, 100.0 + 45.0 * F64(i), y))
+  )
+}
+
+test "the scenery holds still only for someone who wants less motion" {
+  is_reduced = each(false, true)
+  tab = open_page(address: "/?sentence=sting")
+  tab.set_reduced_motion(is_reduced)
+  tab.click("Melt T, letter 2 of STING")
+  tab.click("Melt G, letter 4 of SING")
+
+  // By now night has fallen, so whatever still moves is scenery.
+  wait(6s)
+  earlier = samples(tab)
+  wait(2s)
+  expect (samples(tab) == earlier) == is_reduced
+}
+
+test "a change is over at once only for someone who wants less motion" {
+  is_reduced = each(false, true)
+  tab = open_page()
+  tab.set_reduced_motion(is_reduced)
+  tab.click("Melt S, letter 1 of SPLAYS")
+  wait(2s)
+  tab.set_frame_rate(30)
+  wait(500ms)
+  tab.click("Melt L, letter 2 of PLAYS")
+  wait(100ms)
+
+  // The sun has risen, and the letters have closed up and gone into the shade.
+  letter = "Melt T, letter 2 of STRANGER"
+  at_once = color_now_under(tab, letter)
+  expect is_golden(color_on_stage(tab, 1044.0, 62.0)) == is_reduced
+  tab.set_frame_rate(2)
+  expect (at_once == color_under(tab, letter)) == is_reduced
 }
