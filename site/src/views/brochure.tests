@@ -1,5 +1,6 @@
 import test_tabs { BrowserTab, css }
-import ../player { close_early, open_page, over_the_door, visit }
+import ../hotels
+import ../player { close_early, open_page, over_the_door, play, visit }
 
 with test_tabs
 
@@ -34,6 +35,19 @@ test "closing day leads on to the next hotel" {
   close_early(tab)
   tab.click("Next hotel")
   expect over_the_door(tab) == "THESE GOLD PLOVERS NEVER SWING THERE"
+}
+
+test "the last hotel leads on to the first, and so does a carved one" {
+  text = each("many sparkling planets startled your friends", "sting")
+  tab = open_page(address: "/?sentence={text.replace(" ", "+")}")
+  play(tab, (hotels.for_sentence(text) else panic("it reads properly")).record)
+  tab.click("Next hotel")
+  expect over_the_door(tab) == "THE STRANGER SPLAYS THE STRINGS"
+}
+
+test "a new tab opens at the last hotel that was visited, even if nothing melted there" {
+  visit(open_page(), "The Bestiary")
+  expect over_the_door(open_page()) == "FOUR COLD BEASTS FEAST THERE"
 }
 
 test "each hotel brings its own record, and leaves the last one's hint or refusal behind" {
