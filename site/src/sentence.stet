@@ -91,14 +91,6 @@ proof fn letters_split(sentence: [Word], index: Size) {
   spec later = sentence[index + 1..]
   claim letters_of(sentence) == letters_of(earlier) + sentence[index] + letters_of(later)
   claim letters_of(earlier).size == earlier.sum(word => word.size)
-
-  letters_are_counted(earlier)
-}
-
-proof fn letters_are_counted(sentence: [Word]) {
-  claim letters_of(sentence).size == sentence.sum(word => word.size)
-
-  if sentence.size > 0 { letters_are_counted(sentence[1..]) }
 }
 
 // Reads words in either case. Returns none if there's anything but the letters A to Z and spaces.
@@ -153,7 +145,7 @@ pub proof fn text_tells_sentences_apart(one: [Word], other: [Word]) {
   claim if spaced(one) == spaced(other) { one == other }
 
   spaces_part_the_words(one)
-  spaces_part_the_words(other)
+  spaces_part_the_words(other)  // So the same text splits into the words of both.
 }
 
 proof fn spaces_part_the_words(sentence: [Word]) {
@@ -166,7 +158,6 @@ proof fn spaces_part_the_words(sentence: [Word]) {
   if sentence.last() is some(last) {
     earlier = sentence[..sentence.size - 1]
     spaces_part_the_words(earlier)
-    parts_join(spaced(earlier), ' ', last)
   }
 }
 
