@@ -37,23 +37,33 @@ Where the brief is silent, these were decided:
 
 ## What's proved
 
-These hold for every sentence and forecast, in calls that return. "Reads properly" means that the vocabulary and grammar accept it.
+These hold for every sentence and forecast, in calls that return. "Reads properly" means that the vocabulary and grammar accept it. The proofs stop at the page's values, and none says what a view or the canvas shows.
 
 - A melt takes exactly one letter or one word, and the other letters keep their order (`sentence.stet`).
-- In any season, every sentence reads properly, and follows from the one before by one melt that the day's weather allowed. The game, a saved best and a hotel's record are all values of that type (`season.stet`).
+- In any season, every sentence reads properly, and follows from the one before by one melt that the day's weather allowed. The game, a saved best and a hotel's record are all values of that type, and each counts one day more than it has melts (`season.stet`).
 - A melt is accepted exactly when it's allowed, and a refused one leaves the season as it was. A season is over exactly when no melt is allowed.
-- The sun reaches just the nearer half of the words, and clouds let any word melt (`weather.stet`).
-- When a sentence doesn't read, the fault that's found is the first unknown word, or the word at which the last way to read it gave out, or its unfinished end. The message begins by naming that word or place (`judge.stet`, `explanation.stet`).
-- The poem has one line for each day (`poem.stet`).
+- The sun reaches just the nearer half of the words, and clouds let any word melt. A forecast's days come in order, and repeat (`weather.stet`).
+- A refusal blames the shade exactly when the piece is in the shade. Otherwise it gives the fault in the sentence that would be left (`season.stet`).
+- If a sentence has an unknown word, its fault is the first of those. If not, it's the word at which the last way to read it gave out, or its unfinished end. The message begins by naming that word or place, unless no word is left at all (`judge.stet`, `explanation.stet`).
+- The poem is every sentence of the season, letter for letter and in order, with only capitals changed and a comma or a full stop added. So is its copy, under the heading. The part that's picked out in each line is the very letter or word that melted (`poem.stet`).
+- The season that's being played has the same opening sentence and forecast as the record beside it, and the desk's refusal is about today's sentence. A hint is an allowed melt, from which a real season reaches the day that it names (`stay.stet`).
+- Saved melts are played in order, up to the first that the rules forbid. A season that's noted in the ledger comes back exactly, that hotel's best becomes the longer of the two, and no other hotel's season or best changes. That supposes that a sentence always comes with the same forecast (`season.stet`, `ledger.stet`).
+- A typed sentence is turned away only for a reason that's true of its words, and otherwise its hotel opens under just those words. Reading the words from the text is only tested (`hotels.stet`).
 
 ## What's only tested
 
 - That the vocabulary and grammar agree with English, by examples. The word lists were written by hand, and haven't been checked against a dictionary.
-- The reason that follows the place in a refusal, the parts of speech, the poem's words, and which day gets which weather.
-- That no season beats a built-in hotel's record, by trying every sentence that can be reached, and that following the hints reaches it.
-- Saving, links, and all that the page shows. Page tests read back its figures, messages and poems, and some of the canvas's pixels.
+- The reason that follows the place in a refusal, the parts of speech, and the poem's capitals and dates.
+- That no season beats a built-in hotel's record, by trying every sentence that can be reached. That a hint is given at all, and that following the hints reaches the record.
+- That a built-in hotel's sentence gets that hotel's forecast, even when it's typed.
+- That nothing panics, and that the door's pieces and shade agree with the rules, on random ways through the built-in hotels.
+- That the page saves its ledger and reads it back, with two tabs too, and links. A browser has no lock on its storage, so if two tabs save within a few milliseconds, one change may be lost.
+- All that the page shows. Page tests read back its figures, messages and poems, which word a refusal marks, and some of the canvas's pixels.
+- Reduced motion. The canvas is checked by its pixels, but the poem's animations only by reading the style sheet.
 
-Most of the scenery has only been looked at. The sounds and the setting for reduced motion haven't been checked.
+That each built-in hotel's sentence reads properly is checked when the page is built, and again when it opens.
+
+Most of the scenery has only been looked at. The sounds haven't been checked.
 
 ## The code
 
