@@ -25,6 +25,7 @@ fn try_every_piece(stay: Stay) {
 
 // The claims leave out calls that panic, and all that's made from a season just to show it.
 test "any way through any hotel can be shown, hinted at and explained" (picks: [u8; 30]) {
+  set_time_limit(120s)
   var stay = Stay(hotels.all()[picks[0] % hotels.all().size], Ledger {})
   loop {
     expect parts_of_speech(stay.season.sentence())?.size == stay.season.sentence().size

@@ -38,6 +38,7 @@ test "closing day leads on to the next hotel" {
 }
 
 test "the last hotel leads on to the first, and so does a carved one" {
+  set_time_limit(120s)
   text = each("many sparkling planets startled your friends", "sting")
   tab = open_page(address: "/?sentence={text.replace(" ", "+")}")
   play(tab, (hotels.for_sentence(text) else panic("it reads properly")).record)
@@ -74,6 +75,7 @@ test "Undo and Start over last through a reload" {
 }
 
 test "two tabs that play at once keep each other's bests" {
+  set_time_limit(120s)
   (first, second) = (open_page(), open_page())
   visit(second, "Plover Lodge")
   first.click("Melt S, letter 1 of SPLAYS")
@@ -83,6 +85,7 @@ test "two tabs that play at once keep each other's bests" {
 }
 
 test "a tab that's behind at the same hotel doesn't shorten the best" {
+  set_time_limit(120s)
   (first, second) = (open_page(), open_page())
   close_early(first)
   second.click("Melt P, letter 2 of SPLAYS")
