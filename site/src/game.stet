@@ -8,7 +8,7 @@ import ./sound
 import ./stay { Stay }
 
 pub live built_in = hotels.all()
-live saved = storage.slot("ledger", Ledger {})
+live saved = storage.slot("ledger", Ledger {}, on.outside_change: catch_up())
 
 var stay = Stay(first_hotel(), @saved.value)
 
@@ -25,6 +25,7 @@ fn first_hotel() -> Hotel {
 pub fn best_at(place: Hotel) -> Int { @saved.value.best(place.opening()).day() }
 
 pub fn melt(choice: Melt) {
+  if was_behind() { return }
   if not @stay.melt(choice) {
     sound.knock()
     return
@@ -44,12 +45,14 @@ pub fn undo() {
 pub fn start_over() { go_back_to(1) }
 
 fn go_back_to(day: Int) {
+  if was_behind() { return }
   @stay.go_back_to(day)
   save()
 }
 
 // The address names the hotel, and so is a link to share.
 pub fn visit(take place: Hotel) {
+  @saved.read_again()
   @stay = Stay(place, @saved.value)
   save()
   router.replace("?sentence={name_of(@season).lower_ascii()}")
@@ -63,4 +66,14 @@ pub fn visit_next() {
 fn save() {
   played = @season
   @saved.change(it => it.note(played))
+}
+
+// Another tab may have played at this hotel, and a move from the old season would erase its days.
+fn catch_up() { @stay.catch_up(@saved.value) }
+
+// A tab that was frozen hears of nothing, so each move checks that it's made on today's sentence.
+fn was_behind() -> Bool {
+  shown = copy @season
+  @saved.read_again()
+  @season != shown
 }

@@ -1,3 +1,4 @@
+import random
 import test_tabs
 import ./player { click_piece, close_early, open_page, over_the_door }
 import ./season { allowed_melts }
@@ -17,28 +18,50 @@ test "Undo in an older tab takes back one day, and not all that another tab has 
   expect over_the_door(newer) == "THE STRANGER PAYS STRINGS"
 }
 
-type Turn = melt(pick: u8) | undo
-
-test "two tabs at one hotel play one season, however they take turns" (turns: [(Bool, Turn); 4]) {
+test "two tabs at one hotel play one season, however they take turns" {
   set_time_limit(120s)
-  tabs = [open_page(address: "/?sentence=she+splays"), open_page(address: "/?sentence=she+splays")]
-  var expected = (hotels.for_sentence("she splays") else panic("it reads properly")).opening()
-  for (is_second, turn) in turns {
-    tab = tabs[if is_second { 1 } else { 0 }]
+  var dice = random.new(each(1, 2, 3))
+  tabs = [open_page(), open_page()]
+  var expected = hotels.all()[0].opening()
+  for _ in 0..10 {
+    tab = tabs[dice.below(2)]
     choices = allowed_melts(expected.sentence(), expected.weather())
-    match turn {
-      :melt(pick) if not choices.is_empty() => {
-        choice = choices[pick % choices.size]
-        click_piece(tab, expected.sentence(), choice)
-        expected = expected.after([choice])
-      }
-      :undo if expected.day() > 1 => {
-        tab.click("Undo")
-        expected = expected.back_to(expected.day() - 1)
-      }
-      else => continue
+    if choices.is_empty() or expected.day() > 1 and dice.below(3) == 0 {
+      tab.click("Undo")
+      expected = expected.back_to(expected.day() - 1)
+    } else {
+      choice = choices[dice.below(choices.size)]
+      click_piece(tab, expected.sentence(), choice)
+      expected = expected.after([choice])
     }
 
     for either in tabs { expect over_the_door(either) == written(expected.sentence()) }
   }
+}
+
+test "a tab that was frozen catches up at its first move, and erases nothing" {
+  set_time_limit(120s)
+  (tab, elsewhere) = (open_page(), open_page(browser: "elsewhere"))
+  tab.click("Melt S, letter 1 of SPLAYS")
+  close_early(elsewhere)
+  tab.store(:local, "ledger", elsewhere.stored(:local, "ledger"), is_heard: false)
+  match each("Melt P, letter 1 of PLAYS", "Undo", "Hotels") {
+    "Hotels" => player.visit(tab, "The Stranger’s Rest")
+    button => tab.click(button)
+  }
+
+  expect over_the_door(tab) == "THE STRANGER PAYS"
+  tab.reload()
+  expect over_the_door(tab) == "THE STRANGER PAYS"
+}
+
+test "days that couldn't be saved aren't taken back by catching up" {
+  tab = open_page()
+  tab.click("Melt S, letter 1 of SPLAYS")
+  tab.set_storage_full(true)
+  tab.click("Melt L, letter 2 of PLAYS")
+  tab.click("Melt R, letter 3 of STRINGS")
+  player.visit(tab, "Plover Lodge")
+  player.visit(tab, "The Stranger’s Rest")
+  expect over_the_door(tab) == "THE STRANGER PAYS THE STINGS"
 }

@@ -3,8 +3,8 @@ import test_tabs { BrowserTab, css, open_tab }
 import ./season { Season }
 import ./sentence { Melt, Word }
 
-pub fn open_page(address: Str = "/") -> BrowserTab {
-  tab = open_tab(address)
+pub fn open_page(address: Str = "/", browser: Str = "tab") -> BrowserTab {
+  tab = open_tab(address, browser: browser)
   tab.set_frame_rate(2)
   tab
 }

@@ -40,6 +40,18 @@ pub fn Stay.new(take hotel: Hotel, ledger: Ledger) -> Stay {
   Stay { hotel, season, notice: :quiet }
 }
 
+pub fn Stay.catch_up(edit self, ledger: Ledger) {
+  claim @hotel == old @hotel and @season == ledger.current(@hotel.opening())
+
+  // What's played at another hotel doesn't interrupt the desk.
+  claim if @season == old @season { @notice == old @notice }
+
+  latest = ledger.current(@hotel.opening())
+  if latest == @season { return }
+  @season = latest
+  @notice = :quiet
+}
+
 // Returns false if the melt is refused.
 pub fn Stay.melt(edit self, melt: Melt) -> Bool {
   claim result == is_allowed(old @season.sentence(), old @season.weather(), melt)

@@ -84,10 +84,11 @@ test "two tabs that play at once keep each other's bests" {
   expect scores(second)[..2] == ["3 of 12 days", "2 of 14 days"]
 }
 
-test "a tab that's behind at the same hotel doesn't shorten the best" {
+test "a second tab at the same hotel doesn't shorten the best" {
   set_time_limit(120s)
   (first, second) = (open_page(), open_page())
   close_early(first)
+  second.click("Start over")
   second.click("Melt P, letter 2 of SPLAYS")
   first.reload()
   expect over_the_door(first) == "THE STRANGER SLAYS THE STRINGS"
