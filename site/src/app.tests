@@ -115,6 +115,15 @@ test "the game can be played from the keyboard" {
   expect over_the_door(tab) == "THE STRANGER SPLAYS THE STRINGS"
 }
 
+test "the arrows go on from the focused letter after an undo" {
+  tab = open_page()
+  tab.press_in("Melt S, letter 1 of SPLAYS", "enter")
+  tab.press("u")
+  expect tab.is_focused("Melt P, letter 2 of SPLAYS")
+  tab.press("right")
+  expect tab.name_of(css(":focus")) == "Melt L, letter 3 of SPLAYS"
+}
+
 test "the longest sentence fits a phone, in letters that a finger can hit" {
   tab = open_page()
   tab.resize(390, 800)
