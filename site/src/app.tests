@@ -1,3 +1,4 @@
+import random
 import test_tabs { css }
 import ./hotels
 import ./player { open_page, over_the_door, play, visit }
@@ -122,6 +123,19 @@ test "the arrows go on from the focused letter after an undo" {
   expect tab.is_focused("Melt P, letter 2 of SPLAYS")
   tab.press("right")
   expect tab.name_of(css(":focus")) == "Melt L, letter 3 of SPLAYS"
+}
+
+test "whatever keys are pressed, the sentence's one tab stop is the piece that has the focus" {
+  set_time_limit(120s)
+  var dice = random.new(each(1, 2))
+
+  // Most of these pieces can melt, and there are too many for the hotel to close.
+  tab = open_page(address: "/?sentence={"o+".repeat(12)}go")
+  tab.focus(css("#piece-8"))
+  for _ in 0..20 {
+    tab.press(["left", "right", "enter", "u"][dice.below(4)])
+    expect tab.attribute(css(".pieces [tabindex='0']"), "id") == tab.attribute(css(":focus"), "id")
+  }
 }
 
 test "the longest sentence fits a phone, in letters that a finger can hit" {
