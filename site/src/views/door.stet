@@ -81,8 +81,9 @@ pub view Door() {
 
 // Tab stops at just one piece, and the arrow keys move among them.
 view Pieces() {
-  var last_focused: Size = 0
-  live current: Size = min(@last_focused, max(@goals.size - 1, 0))
+  // This is a name and not a position, since an undo moves the pieces along.
+  var last_focused: Melt? = none
+  live current: Size = @goals.keys().find_where(name => name == @last_focused) else 0
 
   fn move_focus(event: KeyEvent) {
     move = list_keys.move_for(event.key, :row) else return
@@ -91,11 +92,11 @@ view Pieces() {
     Window.focus("piece-{next}")
   }
 
-  fn choose(melt: Melt) {
+  fn choose(melt: Melt, position: Int) {
     // A button that's removed never hears the pointer leave.
     @pointed = none
     game.melt(melt)
-    if not game.is_closed { Window.focus("piece-{@current}") }
+    if not game.is_closed { Window.focus("piece-{min(position, @goals.size - 1)}") }
   }
 
   <div class="pieces" role="toolbar" aria-label="The sentence" on.keydown={move_focus(event)}>
@@ -106,8 +107,8 @@ view Pieces() {
         goal={goal}
         id="piece-{i}"
         tabindex={if i == @current { 0 } else { -1 }}
-        on.focus={@last_focused = i}
-        on.click={choose(goal.melt)}
+        on.focus={@last_focused = name}
+        on.click={choose(goal.melt, i)}
       />
     }
   </div>
