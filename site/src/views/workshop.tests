@@ -37,6 +37,14 @@ test "a carved sentence gets a record, and its address opens it for a friend" {
   expect over_the_door(open_page()) == "HE SPLAYS"
 }
 
+test "the address still opens a carved sentence for a friend, on the carver's next visit" {
+  tab = open_page()
+  tab.click("Carve your own")
+  tab.type("Your sentence", "She splays.")
+  tab.click("Open the hotel")
+  expect over_the_door(open_page(address: open_page().address(), browser: "friend")) == "SHE SPLAYS"
+}
+
 test "a link doesn't pull the player back after they've moved on" {
   tab = open_page(address: "/?sentence=she+splays")
   expect over_the_door(tab) == "SHE SPLAYS"
