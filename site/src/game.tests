@@ -65,3 +65,10 @@ test "days that couldn't be saved aren't taken back by catching up" {
   player.visit(tab, "The Stranger’s Rest")
   expect over_the_door(tab) == "THE STRANGER PAYS THE STINGS"
 }
+
+test "however a hotel was reached, the address names it" {
+  set_time_limit(120s)
+  if each(false, true) { player.visit(open_page(), "The Bestiary") }
+  tab = open_page(address: each("/", "/?sentence=She+splays!", "/?sentence=she+splay"))
+  expect tab.address() == "/?sentence={over_the_door(tab).lower_ascii().replace(" ", "%20")}"
+}
