@@ -22,6 +22,13 @@ fn first_hotel() -> Hotel {
   hotels.for_sentence(@saved.value.last_visited) else @built_in[0]
 }
 
+// The address names the hotel, and so is a link to share.
+task keep_address {
+  restart on @hotel
+
+  router.replace("?sentence={name_of(@season).lower_ascii()}")
+}
+
 pub fn best_at(place: Hotel) -> Int { @saved.value.best(place.opening()).day() }
 
 pub fn melt(choice: Melt) {
@@ -50,12 +57,10 @@ fn go_back_to(day: Int) {
   save()
 }
 
-// The address names the hotel, and so is a link to share.
 pub fn visit(take place: Hotel) {
   @saved.read_again()
   @stay = Stay(place, @saved.value)
   save()
-  router.replace("?sentence={name_of(@season).lower_ascii()}")
 }
 
 pub fn visit_next() {
