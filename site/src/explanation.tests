@@ -22,6 +22,10 @@ expect why("WE ARRIVE THE HOTEL") == "THE: ARRIVE needs a joining word after it.
 expect why("WE BRING") == "the end: BRING needs an object after it."
 expect why("THE STRANGER") == "the end: STRANGER needs a noun or a verb after it."
 
+test "a refusal says which of two like words the grammar failed at" {
+  expect why("THE STRANGER PLAY THE STRINGS") == "THE (word 4): PLAY needs a verb after it."
+}
+
 test "any jumble of words is explained" (picks: List<u8>) {
   words =
     "A AN THE FOUR OLD ICE OWL OWLS I HER IS SING SINGS CAN NOT AND IF IN NOW O ZZ".words().list()
