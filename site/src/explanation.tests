@@ -31,3 +31,11 @@ test "any jumble of words is explained" (picks: List<u8>) {
     "A AN THE FOUR OLD ICE OWL OWLS I HER IS SING SINGS CAN NOT AND IF IN NOW O ZZ".words().list()
   expect why(picks.map(pick => words[pick % words.size]).join(" ")).ends_with(".")
 }
+
+test "no two places in a sentence are named alike" (picks: [u8; 5]) {
+  sentence = carved(picks.map(pick => ["A", "THE", "THEE"][pick % 3]).join(" "))
+  var places = Set<Text>()
+  for at in 0..sentence.size {
+    expect places.add(explain(:misplaced(at, []), sentence).cut(':').0)
+  }
+}

@@ -20,6 +20,17 @@ test "only letters and spaces are read" {
   expect parse(each("ICE MELTS.", "CAFÉ", "4 CATS", "IT'S")) is none
 }
 
+test "no two pieces of a sentence are described alike" (picks: [u8; 5]) {
+  sentence = carved(picks.map(pick => ["A", "THE", "THEE"][pick % 3]).join(" "))
+  var descriptions = Set<Text>()
+  for index, word in sentence {
+    expect descriptions.add(Melt.word(index).describe(sentence))
+    for at in 0..word.size {
+      expect descriptions.add(Melt.letter(index, at).describe(sentence))
+    }
+  }
+}
+
 test "a melt cuts its span out of the letters, and reorders none" (sentence: Sentence) {
   letters = written(sentence).replace(" ", "")
   for index, word in sentence {

@@ -42,3 +42,11 @@ test "a typed sentence gets one mark too, whether it's on the first word or the 
   expect marked_draft(tab, "the the") == "THE [THE]"
   expect marked_draft(tab, "the the zz zz") == "THE THE [ZZ] ZZ"
 }
+
+test "the shade is blamed on just one of two like words" {
+  tab = open_page()
+  tab.click("Melt S, letter 1 of SPLAYS")
+  tab.click("Melt L, letter 2 of PLAYS")
+  tab.click(css("#piece-3"))
+  expect tab.has_text(css(".refusal"), "THE (word 1) is in the shade.")
+}
