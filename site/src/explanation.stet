@@ -1,7 +1,7 @@
 // Puts a sentence's fault into words.
 import ./grammar { Reading, Step }
 import ./judge { Fault, is_wrong_article }
-import ./sentence { Word, spell }
+import ./sentence { Word, name_word, spell }
 import ./vocabulary { roles, takes_an }
 
 pub fn explain(fault: Fault, sentence: [Word]) -> Text {
@@ -10,7 +10,7 @@ pub fn explain(fault: Fault, sentence: [Word]) -> Text {
   // A refusal names the unknown word, or the place where the grammar failed.
   claim if fault is :unknown(at) { result.starts_with("{spell(sentence[at])} isn’t a word") }
   claim if fault is :misplaced(at, _) {
-    result.starts_with("The grammar fails at {spell(sentence[at])}:")
+    result.starts_with("The grammar fails at {name_word(sentence, at)}:")
   }
 
   claim if fault is :unfinished(_) and sentence.size > 0 {
@@ -19,7 +19,7 @@ pub fn explain(fault: Fault, sentence: [Word]) -> Text {
 
   match fault {
     :unknown(at) => "{spell(sentence[at])} isn’t a word that the hotel knows."
-    :misplaced(at, readings) => "The grammar fails at {spell(sentence[at])}: {reason(sentence[..at], readings, sentence[at])}."
+    :misplaced(at, readings) => "The grammar fails at {name_word(sentence, at)}: {reason(sentence[..at], readings, sentence[at])}."
     :unfinished(_) if sentence.is_empty() => "There has to be something over the door."
     :unfinished(readings) => "The grammar fails at the end: {need(sentence, readings)}."
   }

@@ -161,12 +161,25 @@ proof fn spaces_part_the_words(sentence: [Word]) {
   }
 }
 
+// A word that comes more than once is told from its twins by its number.
+pub fn name_word(sentence: [Word], at: Size) -> Text {
+  require at < sentence.size
+  claim result.starts_with(sentence[at])
+  claim every other in 0..sentence.size {
+    if other != at and sentence[other] == sentence[at] { result.ends_with(" (word {at + 1})") }
+  }
+
+  word = sentence[at]
+  has_twin = sentence[..at].has(word) or sentence[at + 1..].has(word)
+  if has_twin { "{spell(word)} (word {at + 1})" } else { spell(word) }
+}
+
 pub fn Melt.describe(self, sentence: [Word]) -> Text {
   require @fits(sentence)
 
-  word = sentence[@word_index()]
+  name = name_word(sentence, @word_index())
   match self {
-    :letter(_, at) => "{Char(word[at])}, letter {at + 1} of {spell(word)}"
-    :word(_) => "the word {spell(word)}"
+    :letter(word, at) => "{Char(sentence[word][at])}, letter {at + 1} of {name}"
+    :word(_) => "the word {name}"
   }
 }

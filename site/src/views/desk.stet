@@ -5,7 +5,7 @@ import ../game
 import ../gloss { parts_of_speech }
 import ../judge { Fault }
 import ../season { Refusal, allowed_melts }
-import ../sentence { Melt, Sentence, melted, spell }
+import ../sentence { Melt, Sentence, melted, name_word, spell }
 import ../weather { Weather }
 
 table advice(weather: Weather) -> Str {
@@ -105,7 +105,7 @@ view Refused(melt: Melt, refusal: Refusal) {
   } else {
     <Glossed/>
     <p class="note refusal">
-      "{spell(today[melt.word_index()])} is in the shade. {advice(game.season.weather())}"
+      "{name_word(today, melt.word_index())} is in the shade. {advice(game.season.weather())}"
     </p>
   }
 }
