@@ -15,6 +15,8 @@ expect why("SANG") == "SANG: it has no subject."
 expect why("OF SNOW") == "OF: a sentence can’t start with it."
 expect why("A OWL SINGS") == "OWL: it takes AN, not A."
 expect why("AN CAT SINGS") == "CAT: it takes A, not AN."
+expect why("A EATS") == "EATS: A needs a noun after it."
+expect why("A OWLS SING") == "OWLS: it doesn’t go with A."
 expect why("THE KING BRINGS FOUR OLD CAT") == "CAT: it doesn’t go with FOUR."
 expect why("OWL SINGS") == "OWL: it needs a word such as THE before it."
 expect why("THE SPLAYS") == "SPLAYS: THE needs a noun after it."
