@@ -28,6 +28,18 @@ test "a refusal says which of two like words the grammar failed at" {
   expect why("THE STRANGER PLAY THE STRINGS") == "THE (word 4): PLAY needs a verb after it."
 }
 
+test "the other article is advised exactly when it would get past the word" {
+  words =
+    "A AN OLD COLD ICE OWL CAT OWLS CATS I HER IS EATS SING CAN NOT AND IF IN ONCE O".words().list()
+  word = words[each(0..words.size)]
+  start = each("", "WE SEE", "SHE IS", "THE KING OF", "THE KING AND")
+  (used, other) = each(("A", "AN"), ("AN", "A"))
+  is_mended = is_stuck("{start} {used} {word}") and not is_stuck("{start} {other} {word}")
+  expect why("{start} {used} {word}").contains("it takes {other},") == is_mended
+}
+
+fn is_stuck(text: Str) -> Bool { find_fault(carved(text)) is some(:misplaced(_, _)) }
+
 test "any jumble of words is explained" (picks: List<u8>) {
   words =
     "A AN THE FOUR OLD ICE OWL OWLS I HER IS SING SINGS CAN NOT AND IF IN NOW O ZZ".words().list()
