@@ -27,7 +27,8 @@ pub fn explain(fault: Fault, sentence: [Word]) -> Text {
 
 // Why `word` can't follow `earlier`. A near miss gets a more exact reason than what was needed.
 fn reason(earlier: [Word], readings: [Reading], word: Word) -> Text {
-  if earlier.last() is some(article) and is_wrong_article(article, word) {
+  could_follow = roles(word).any(role => readings.any(it => it.follow(role) is not none))
+  if could_follow and earlier.last() is some(article) and is_wrong_article(article, word) {
     return if takes_an(word) { "it takes AN, not A" } else { "it takes A, not AN" }
   }
 
