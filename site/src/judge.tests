@@ -72,3 +72,8 @@ test "a verb gets what it needs after it, and no more" {
 test "the first unknown word is named, even if the grammar fails sooner" {
   expect verdict("THE THE STRANGR PLYS") == "unknown STRANGR"
 }
+
+test "NOT can follow a modal, but can't begin a command" {
+  expect verdict(each("SHE CAN NOT SING", "WE MUST ALSO NOT EVER SING")) == "reads"
+  expect verdict(each("NOT SING", "SLOWLY NOT SING", "SING AND THEN NOT DANCE")) == "fails at NOT"
+}
