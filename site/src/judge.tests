@@ -77,3 +77,12 @@ test "NOT can follow a modal, but can't begin a command" {
   expect verdict(each("SHE CAN NOT SING", "WE MUST ALSO NOT EVER SING")) == "reads"
   expect verdict(each("NOT SING", "SLOWLY NOT SING", "SING AND THEN NOT DANCE")) == "fails at NOT"
 }
+
+test "NOT is read only after a modal or a form of BE, with nothing but adverbs between" {
+  words = "O SHE OWLS SING SINGS CAN IS BE AND IF SLOWLY".words().list()
+  start = each("", "SING", "SHE CAN SING")
+  text = "{start} {words[each(0..words.size)]} {words[each(0..words.size)]} {each("", "SLOWLY")}"
+  if verdict("{text} NOT") == "unfinished" {
+    expect text.words().list().last_where(word => word != "SLOWLY") is some("CAN" | "IS" | "BE")
+  }
+}
