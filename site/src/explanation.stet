@@ -37,7 +37,8 @@ fn reason(earlier: [Word], readings: [Reading], word: Word) -> Text {
   for reading in readings {
     match reading.step {
       :start if is_verb and not is_noun => return "it has no subject"
-      :after_subject | :verb | :after_coordinator if is_verb => return disagreement(reading)
+      :after_subject | :after_modal | :verb | :after_coordinator if is_verb =>
+        return disagreement(reading)
       :noun(_, some(_)) if is_noun => return "it doesn’t go with {last_determiner(earlier)}"
       :start | :phrase(_) | :noun(_, none) | :predicate if is_noun =>
         return "it needs a word such as THE before it"
@@ -72,12 +73,12 @@ fn need(earlier: [Word], readings: [Reading]) -> Text {
 }
 
 table wanted(step: Step) -> Str {
-  :start or :after_coordinator   => "a subject or a verb"
-  :phrase(:subject)              => "a subject"
-  :phrase(:object)               => "an object"
-  :phrase(_) or :noun(_, _)      => "a noun"
-  :after_subject or :verb        => "a verb"
-  :quality                       => "an adjective"
-  :predicate                     => "a description"
-  :after_object or :after_clause => "a joining word"
+  :start or :after_coordinator            => "a subject or a verb"
+  :phrase(:subject)                       => "a subject"
+  :phrase(:object)                        => "an object"
+  :phrase(_) or :noun(_, _)               => "a noun"
+  :after_subject or :after_modal or :verb => "a verb"
+  :quality                                => "an adjective"
+  :predicate                              => "a description"
+  :after_object or :after_clause          => "a joining word"
 }

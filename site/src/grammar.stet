@@ -15,6 +15,7 @@ pub type Step =
   | phrase(Slot)
   | noun(Slot, determiner: Amount?)
   | after_subject
+  | after_modal
   | verb
   | quality
   | predicate
@@ -39,7 +40,8 @@ pub fn Reading.follow(self, role: Role) -> Reading? {
     (:noun(slot, determiner), _) => @in_noun(slot, determiner, role)
     (:after_subject, :pairing) => @at(:phrase(:partner))
     (:after_subject, :preposition) => @at(:phrase(:aside))
-    (:after_subject | :verb, _) => @in_verb(role)
+    (:after_modal, :negation | :early_adverb) => self
+    (:after_subject | :after_modal | :verb, _) => @in_verb(role)
     (:quality, :adjective) => @at(:after_clause)
     (:quality, _) => none
     (:predicate, _) => @in_predicate(role)
@@ -81,8 +83,7 @@ fn Reading.after_noun(self, slot: Slot, number: Number) -> Reading {
 fn Reading.in_verb(self, role: Role) -> Reading? {
   match role {
     :early_adverb => @at(:verb)
-    :modal if @subject is not none => Reading { step: :verb, subject: none }
-    :negation if @subject is none => @at(:verb)
+    :modal if @subject is not none => Reading { step: :after_modal, subject: none }
     :verb(form, complement) if agrees(form, @subject) => @at(step_for(complement))
     else => none
   }
