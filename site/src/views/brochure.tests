@@ -23,6 +23,20 @@ test "each hotel is found as it was left, even after a reload" {
   expect over_the_door(tab) == "THE STRANGER PLAYS THE STRINGS"
 }
 
+test "a carved sentence can be found again after moving on" {
+  tab = open_page()
+  tab.click("Carve your own")
+  tab.type("Your sentence", "she splays")
+  tab.click("Open the hotel")
+  tab.click("Melt S, letter 1 of SHE")
+  visit(tab, "Plover Lodge")
+  tab.reload()
+  expect scores(tab)[7..] == ["Best: 2 days"]
+  tab.click("Hotels")
+  tab.click(css(".brochure i", text: "She splays"))
+  expect over_the_door(tab) == "HE SPLAYS"
+}
+
 test "starting over keeps the player's best" {
   tab = open_page()
   close_early(tab)
