@@ -37,6 +37,27 @@ test "a carved sentence can be found again after moving on" {
   expect over_the_door(tab) == "HE SPLAYS"
 }
 
+test "each hotel that's been played is listed once, and is found as it was left" {
+  set_time_limit(120s)
+  texts = ["Sting", "Four cold beasts feast there", "She splays"]
+  tab = open_page()
+  var left = Map<Text, Text>()
+  for text in texts {
+    tab.visit("/?sentence={text.replace(" ", "+")}")
+    play(tab, (hotels.for_sentence(text) else panic("it reads properly")).record.back_to(2))
+    left[text] = over_the_door(tab)
+  }
+
+  tab.click("Hotels")
+  for text, sentence in left {
+    expect tab.count(css(".brochure i", text: text)) == 1
+    tab.click(css(".brochure i", text: text))
+    expect over_the_door(tab) == sentence
+    tab.click("Hotels")
+    expect tab.texts(css(".brochure [aria-current=true] i")) == [text]
+  }
+}
+
 test "starting over keeps the player's best" {
   tab = open_page()
   close_early(tab)
