@@ -3,6 +3,7 @@ import router
 import storage
 import ./hotels { Hotel }
 import ./ledger { Ledger, name_of }
+import ./season { Season }
 import ./sentence { Melt }
 import ./sound
 import ./stay { Stay }
@@ -30,6 +31,18 @@ task keep_address {
 }
 
 pub fn best_at(place: Hotel) -> Int { @saved.value.best(place.opening()).day() }
+
+// The best season under each carved sentence. These aren't Hotels, since each record takes a search.
+pub fn carved_bests() -> List<Season> {
+  var bests = List<Season>()
+  for name, _ in @saved.value.entries {
+    :ready(opening) = hotels.read_draft(name) else continue
+    if @built_in.any(it => it.record.lines[0] == opening.sentence()) { continue }
+    bests.push(@saved.value.best(opening))
+  }
+
+  bests
+}
 
 pub fn melt(choice: Melt) {
   if was_behind() { return }

@@ -46,6 +46,7 @@ fn opened(sentence: Sentence, forecast: Forecast) -> Season {
 // More than this would be too small to read over the door.
 pub const most_letters = 44
 
+pub const own_name = "The Carver’s Inn"
 const own_weather = "--L-R--"
 
 // What became of a sentence that someone typed.
@@ -88,5 +89,5 @@ pub fn for_sentence(text: Str) -> Hotel? {
     if hotel.record.lines[0] == opening.sentence() { return hotel }
   }
 
-  Hotel { name: "The Carver’s Inn", record: longest_from(opening) }
+  Hotel { name: own_name, record: longest_from(opening) }
 }
