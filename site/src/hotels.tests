@@ -18,3 +18,19 @@ test "a carved sentence has its own week of weather, and a record that runs to c
   expect record.forecast == Forecast("--L-R--")
   expect record.is_over()
 }
+
+// Saved melts are played again by today's rules, so a change to any of these can shorten a player's
+// best for good. To change a hotel's weather, give it a new sentence too.
+test "the hotels that players have saved seasons at keep their weather and their length" {
+  (text, symbols, days) = each(
+    ("THE STRANGER SPLAYS THE STRINGS", "--R--L-", 12),
+    ("THESE GOLD PLOVERS NEVER SWING THERE", "L-RR-L-", 14),
+    ("FOUR COLD BEASTS FEAST THERE", "-R--L-R", 15),
+    ("THE WAITERS STRAINED BRANDY NEAR THE HEARTHS", "R-L-RRL", 15),
+    ("THE PRINCESS NEVER BRAIDED YOUR BEARDS", "RRL-RLL", 17),
+    ("THE GHOSTS PLANTED WHEAT FOR YOUR CRANES", "-RR-LL-", 19),
+    ("MANY SPARKLING PLANETS STARTLED YOUR FRIENDS", "LLR-LRL", 26),
+  )
+  record = (for_sentence(text) else panic("it reads properly")).record
+  expect record.forecast == Forecast(symbols) and record.day() >= days
+}
