@@ -32,7 +32,8 @@ task keep_address {
 
 pub fn best_at(place: Hotel) -> Int { @saved.value.best(place.opening()).day() }
 
-// The best season under each carved sentence. These aren't Hotels, since each record takes a search.
+// The best season under each carved sentence. These aren't Hotels, since each record takes a
+// search.
 pub fn carved_bests() -> List<Season> {
   var bests = List<Season>()
   for name, _ in @saved.value.entries {

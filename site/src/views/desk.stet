@@ -46,7 +46,7 @@ pub view Desk() {
 // Today's sentence, with each word's part of speech under it.
 view Glossed() {
   words = game.season.sentence()
-  parts = parts_of_speech(words) else return
+  parts = parts_of_speech(words) else panic("a season's sentence reads properly")
 
   <p class="line glossed">
     for index, word in words key index { <span data-part={parts[index]}>{spell(word)}</span> " " }
@@ -87,7 +87,6 @@ view Closed() {
 view Hint(melt: Melt, last_day: Int) {
   today = game.season.sentence()
 
-  if not melt.fits(today) { return }
   <Glossed/>
   <p class="note">
     <strong>"Try {melt.describe(today)}."</strong>
@@ -99,7 +98,6 @@ view Hint(melt: Melt, last_day: Int) {
 view Refused(melt: Melt, refusal: Refusal) {
   today = game.season.sentence()
 
-  if not melt.fits(today) { return }
   if refusal is :unreadable(fault) {
     <Faulty words={melted(today, melt)} fault={fault}/>
   } else {
