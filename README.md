@@ -10,7 +10,7 @@ A word game on a canvas. An ice hotel stays open as long as the sentence over it
 
 That season lasted five days. The record is twelve.
 
-Click a letter to melt it, or the drop under a word to melt all of it. From the keyboard, Tab to the sentence and use the arrows and Enter, with H for a hint and U to undo. There are seven hotels, and you can carve a sentence of your own and share it by the page's address. Your seasons and bests are kept in the browser.
+Click a letter to melt it, or the drop under a word to melt all of it. From the keyboard, Tab to the sentence and use the arrows and Enter, with H for a hint and U to undo. There are seven hotels, and you can carve a sentence of your own and share it by the page's address. Your sentences, seasons and bests are kept in the browser, and are found under Hotels.
 
 It's written in Stet, whose pages are experimental. It has been tried only in Chromium.
 
@@ -32,8 +32,11 @@ Where the brief is silent, these were decided:
 
 - A refused melt costs nothing. The hotel closes on the day when no melt is allowed, and the score is the number of sentences that it displayed. Undo and hints are free too.
 - A side is the first or last half of the words, even where a phone wraps them. A middle word is on both sides. Each hotel has a week of weather, which repeats.
-- A command, such as SING, is a sentence. The grammar judges form and not sense, so it passes some nonsense, and it refuses English that it doesn't cover, such as most questions.
-- Your own sentence may have up to 44 letters. Its record is the best that a bounded search finds, so it might be beaten.
+- A command, such as SING, is a sentence. The grammar judges form and not sense, so it passes some nonsense, and a few slips, such as SHE IS MERE and SHE DID BE COLD. It refuses English that it doesn't cover, such as DO NOT SING, YOU AND I SING, ALL SNOW MELTS and most questions.
+- A word that comes more than once is named with its number, as in THE (word 4). A fault of grammar is counted in the sentence that would be left.
+- Your own sentence may have up to 44 letters. Its record is the best that a bounded search finds, so it might be beaten, even by following hints. A hint comes from the same search, and can miss a way to the record.
+- The address always names the hotel on show. A link whose sentence can't be played opens the last hotel that was visited, or the first.
+- Tabs at the same hotel play one season. A tab that was frozen catches up at its first move, in place of making it.
 
 ## What's proved
 
@@ -44,7 +47,7 @@ These hold for every sentence and forecast, in calls that return. "Reads properl
 - A melt is accepted exactly when it's allowed, and a refused one leaves the season as it was. A season is over exactly when no melt is allowed.
 - The sun reaches just the nearer half of the words, and clouds let any word melt. A forecast's days come in order, and repeat (`weather.stet`).
 - A refusal blames the shade exactly when the piece is in the shade. Otherwise it gives the fault in the sentence that would be left (`season.stet`).
-- If a sentence has an unknown word, its fault is the first of those. If not, it's the word at which the last way to read it gave out, or its unfinished end. The message begins by naming that word or place, unless no word is left at all (`judge.stet`, `explanation.stet`).
+- If a sentence has an unknown word, its fault is the first of those. If not, it's the word at which the last way to read it gave out, or its unfinished end. The message begins by naming that word or place, unless no word is left at all. Where the grammar fails at a word that comes more than once, it gives the word's number (`judge.stet`, `explanation.stet`, `sentence.stet`).
 - The poem is every sentence of the season, letter for letter and in order, with only capitals changed and a comma or a full stop added. So is its copy, under the heading. The part that's picked out in each line is the very letter or word that melted (`poem.stet`).
 - The season that's being played has the same opening sentence and forecast as the record beside it, and the desk's refusal is about today's sentence. A hint is an allowed melt, from which a real season reaches the day that it names (`stay.stet`).
 - Saved melts are played in order, up to the first that the rules forbid. A season that's noted in the ledger comes back exactly, that hotel's best becomes the longer of the two, and no other hotel's season or best changes. That supposes that a sentence always comes with the same forecast (`season.stet`, `ledger.stet`).
@@ -55,7 +58,7 @@ These hold for every sentence and forecast, in calls that return. "Reads properl
 - That the vocabulary and grammar agree with English, by examples. The word lists were written by hand, and haven't been checked against a dictionary.
 - The reason that follows the place in a refusal, the parts of speech, and the poem's capitals and dates.
 - That no season beats a built-in hotel's record, by trying every sentence that can be reached. That a hint is given at all, and that following the hints reaches the record.
-- That a built-in hotel's sentence gets that hotel's forecast, even when it's typed.
+- That a built-in hotel's sentence gets that hotel's forecast, even when it's typed, and that no release changes that forecast or shortens the record. A stricter grammar or vocabulary could still cut a saved season short.
 - That nothing panics, and that the door's pieces and shade agree with the rules, on random ways through the built-in hotels.
 - That the page saves its ledger and reads it back, with two tabs too, and links. A browser has no lock on its storage, so if two tabs save within a few milliseconds, one change may be lost.
 - All that the page shows. Page tests read back its figures, messages and poems, which word a refusal marks, and some of the canvas's pixels.
@@ -63,7 +66,7 @@ These hold for every sentence and forecast, in calls that return. "Reads properl
 
 That each built-in hotel's sentence reads properly is checked when the page is built, and again when it opens.
 
-Most of the scenery has only been looked at. The sounds haven't been checked.
+Most of the scenery has only been looked at. The sounds have no test. Their output and Mute were measured by hand in Chromium, but nobody has listened to them.
 
 ## The code
 
@@ -72,5 +75,5 @@ It's all in site/src. The rules are the files at its top, apart from `app`, `gam
 The page uses Stet's look, icons, dialog, tabs, toasts, shortcuts and list_keys. It leaves these parts:
 
 - extra/undo, since a season already holds its whole history.
-- extra/data_table, since the hotels are seven buttons, with nothing to sort or filter.
+- extra/data_table, since the hotels are a list of buttons, with nothing to sort or filter.
 - widgets/tooltips, since a tip on a letter would cover its neighbors. The calendar's days have only a plain `title`.
