@@ -164,9 +164,11 @@ proof fn spaces_part_the_words(sentence: [Word]) {
 // A word that comes more than once is told from its twins by its number.
 pub fn name_word(sentence: [Word], at: Size) -> Text {
   require at < sentence.size
-  claim result.starts_with(sentence[at])
+
+  spec numbered = "{spell(sentence[at])} (word {at + 1})"
+  claim result == spell(sentence[at]) or result == numbered
   claim every other in 0..sentence.size {
-    if other != at and sentence[other] == sentence[at] { result.ends_with(" (word {at + 1})") }
+    if other != at and sentence[other] == sentence[at] { result == numbered }
   }
 
   word = sentence[at]
