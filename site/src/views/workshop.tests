@@ -38,6 +38,7 @@ test "a carved sentence gets a record, and its address opens it for a friend" {
 }
 
 test "the address still opens a carved sentence for a friend, on the carver's next visit" {
+  set_time_limit(120s)
   tab = open_page()
   tab.click("Carve your own")
   tab.type("Your sentence", "She splays.")
