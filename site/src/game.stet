@@ -15,6 +15,7 @@ var stay = Stay(first_hotel(), @saved.value)
 
 pub live hotel = @stay.hotel
 pub live season = @stay.season
+pub live record = @stay.record()
 pub live notice = @stay.notice
 pub live is_closed = @season.is_over()
 
@@ -30,7 +31,7 @@ task keep_address {
   router.replace("?sentence={name_of(@season).lower_ascii()}")
 }
 
-pub fn best_at(place: Hotel) -> Int { @saved.value.best(place.opening()).day() }
+pub fn best_at(place: Hotel) -> Season { @saved.value.best(place.opening()) }
 
 // The best season under each carved sentence. These aren't Hotels, since each record takes a
 // search.
@@ -38,7 +39,7 @@ pub fn carved_bests() -> List<Season> {
   var bests = List<Season>()
   for name, _ in @saved.value.entries {
     :ready(opening) = hotels.read_draft(name) else continue
-    if @built_in.any(it => it.record.lines[0] == opening.sentence()) { continue }
+    if @built_in.any(it => it.found.lines[0] == opening.sentence()) { continue }
     bests.push(@saved.value.best(opening))
   }
 

@@ -5,14 +5,23 @@ import ./season { Season, is_allowed }
 import ./sentence { Melt, Sentence, carved, letter_count, parse }
 import ./weather { Forecast }
 
-// A hotel holds its record as a whole season, and its own sentence and weather are read from that.
-// So the record can't be a bare number, or belong to some other sentence.
-pub data Hotel { name: Text, record: Season }
+// A hotel holds the whole of the season that the search found, and its own sentence and weather are
+// read from that. So a record can't be a bare number, or belong to some other sentence.
+pub data Hotel { name: Text, found: Season }
 
 pub fn Hotel.opening(self) -> Season {
-  claim result.day() == 1 and @record.continues(result)
+  claim result.day() == 1 and @found.continues(result)
 
-  @record.back_to(1)
+  @found.back_to(1)
+}
+
+// The record to advertise to a player who has this best. On a tie, the search's season stays.
+pub fn Hotel.record(self, best: Season) -> Season {
+  claim result == best or result == @found
+  claim result.day() >= best.day() and result.day() >= @found.day()
+  claim if best.day() == @found.day() { result == @found }
+
+  @found
 }
 
 // A hotel that hasn't been checked yet. Its melts are only a proposal for a record.
@@ -36,7 +45,7 @@ fn plan(name: Str, text: Str, symbols: Str) -> Plan {
 
 // Each record is played through by the rules before it's advertised.
 pub fn all() -> List<Hotel> {
-  plans.map(it => Hotel { name: it.name, record: opened(it.sentence, it.forecast).after(it.melts) })
+  plans.map(it => Hotel { name: it.name, found: opened(it.sentence, it.forecast).after(it.melts) })
 }
 
 fn opened(sentence: Sentence, forecast: Forecast) -> Season {
@@ -82,12 +91,12 @@ pub fn read_draft(text: Str) -> Draft {
 // Finds the hotel that opens under this sentence, or else builds one.
 pub fn for_sentence(text: Str) -> Hotel? {
   claim (result is not none) == (read_draft(text) is :ready(_))
-  claim if result is some(found) { typed_words(text) == found.record.lines[0] }
+  claim if result is some(hotel) { typed_words(text) == hotel.found.lines[0] }
 
   :ready(opening) = read_draft(text) else return none
   for hotel in take all() {
-    if hotel.record.lines[0] == opening.sentence() { return hotel }
+    if hotel.found.lines[0] == opening.sentence() { return hotel }
   }
 
-  Hotel { name: own_name, record: longest_from(opening) }
+  Hotel { name: own_name, found: longest_from(opening) }
 }

@@ -1,6 +1,6 @@
 import ./sentence { written }
 
-fn opening_of(text: Str) -> Text? { written((try for_sentence(text)).record.lines[0]) }
+fn opening_of(text: Str) -> Text? { written((try for_sentence(text)).found.lines[0]) }
 
 test "a typed sentence loses only its punctuation and its spare spaces" {
   expect opening_of(" Oh,she  splays! ") == "OH SHE SPLAYS"
@@ -14,7 +14,7 @@ test "a sentence may have 44 letters, but not 45" {
 }
 
 test "a carved sentence has its own week of weather, and a record that runs to closing day" {
-  record = (for_sentence("She swings the gold crowns") else panic("it reads properly")).record
+  record = (for_sentence("She swings the gold crowns") else panic("it reads properly")).found
   expect record.forecast == Forecast("--L-R--")
   expect record.is_over()
 }
@@ -31,6 +31,6 @@ test "the hotels that players have saved seasons at keep their weather and their
     ("THE GHOSTS PLANTED WHEAT FOR YOUR CRANES", "-RR-LL-", 19),
     ("MANY SPARKLING PLANETS STARTLED YOUR FRIENDS", "LLR-LRL", 26),
   )
-  record = (for_sentence(text) else panic("it reads properly")).record
+  record = (for_sentence(text) else panic("it reads properly")).found
   expect record.forecast == Forecast(symbols) and record.day() >= days
 }

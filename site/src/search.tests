@@ -37,19 +37,19 @@ test "the search plans for the weather" {
 
 test "no season beats a hotel's record" {
   hotel = hotels.all()[each(0..hotels.all().size)]
-  expect hotel.record.day() == last_possible_day(hotel.opening())
-  expect hotel.record.is_over()
+  expect hotel.found.day() == last_possible_day(hotel.opening())
+  expect hotel.found.is_over()
 }
 
 test "taking a hint every day reaches the record" {
   hotel = hotels.all()[each(0..hotels.all().size)]
   var season = hotel.opening()
   while not season.is_over() { season = longest_from(season).back_to(season.day() + 1) }
-  expect season.day() == hotel.record.day()
+  expect season.day() == hotel.found.day()
 }
 
 test "a built-in hotel is found by its sentence, with its own weather" {
   for hotel in hotels.all() {
-    expect hotels.for_sentence(written(hotel.record.lines[0])) == hotel
+    expect hotels.for_sentence(written(hotel.found.lines[0])) == hotel
   }
 }

@@ -137,6 +137,11 @@ pub spec fn Season.opens_like(self, other: Season) -> Bool {
   @lines[0] == other.lines[0] and @forecast == other.forecast
 }
 
+// Whether this season showed the other's latest sentence on the same day, by whatever way it came.
+pub fn Season.passes_through(self, other: Season) -> Bool {
+  other.day() <= @day() and @lines[other.day() - 1] == other.sentence()
+}
+
 // A season's melts are all that has to be kept, since playing them again gives back the whole of
 // it.
 pub proof fn replay_is_exact(opening: Season, season: Season) {

@@ -1,4 +1,4 @@
-// The player's stay at one hotel: their season, the record beside it, and what the desk is saying.
+// The player's stay at one hotel: their season, their best, and what the desk is saying.
 //
 // Only this file can make or change a Stay, so no handler can put the three out of step.
 import ./hotels { Hotel }
@@ -13,10 +13,12 @@ pub type Notice = quiet | refused(Melt, Refusal) | hinted(Melt, last_day: Int)
 pub type Stay {
   pub readonly hotel: Hotel,
   pub readonly season: Season,
+  best: Season,
   pub readonly notice: Notice,
 }
   // The record on show was set from the sentence that's being played, in the same weather.
-  claim @season.opens_like(@hotel.record)
+  claim @season.opens_like(@hotel.found) and @season.opens_like(@best)
+  claim @best.day() >= @season.day()
   // A refusal is always about today's sentence.
   claim if @notice is :refused(melt, reason) {
     reason.is_true_of(@season.sentence(), @season.weather(), melt)
@@ -24,6 +26,10 @@ pub type Stay {
   // A hint is the next melt of a real season, which lasts to the day that the hint names.
   claim if @notice is :hinted(melt, last_day) {
     any longer: Season { bears_out(longer, @season, melt, last_day) }
+  }
+  // Wherever the record passed, a hint sees at least as far as it.
+  claim if @notice is :hinted(_, last_day) and @hotel.record(@best).passes_through(@season) {
+    last_day >= @hotel.record(@best).day()
   }
 
 spec fn bears_out(longer: Season, today: Season, melt: Melt, last_day: Int) -> Bool {
@@ -35,13 +41,22 @@ spec fn bears_out(longer: Season, today: Season, melt: Melt, last_day: Int) -> B
 // Each hotel is found as it was left.
 pub fn Stay.new(take hotel: Hotel, ledger: Ledger) -> Stay {
   claim result.hotel == hotel and result.season == ledger.current(hotel.opening())
+  claim result.best == ledger.best(hotel.opening())
 
-  season = ledger.current(hotel.opening())
-  Stay { hotel, season, notice: :quiet }
+  (season, best) = (ledger.current(hotel.opening()), ledger.best(hotel.opening()))
+  Stay { hotel, season, best, notice: :quiet }
+}
+
+pub fn Stay.record(self) -> Season {
+  claim result.opens_like(@season)
+  claim result.day() >= @best.day() and result.day() >= @season.day()
+
+  @hotel.record(@best)
 }
 
 pub fn Stay.catch_up(edit self, ledger: Ledger) {
   claim @hotel == old @hotel and @season == ledger.current(@hotel.opening())
+  claim @best == ledger.best(@hotel.opening())
 
   // What's played at another hotel doesn't interrupt the desk.
   claim if @season == old @season { @notice == old @notice }
@@ -62,6 +77,7 @@ pub fn Stay.melt(edit self, melt: Melt) -> Bool {
   }
 
   claim @hotel == old @hotel
+  claim @best == if @season.day() > old @best.day() { @season } else { old @best }
 
   refusal = @season.melt(melt)
   @notice = if refusal is some(reason) { :refused(melt, reason) } else { :quiet }
@@ -71,13 +87,17 @@ pub fn Stay.melt(edit self, melt: Melt) -> Bool {
 pub fn Stay.go_back_to(edit self, day: Int) {
   require 1 <= day <= @season.day()
   claim @season.lines == (old @season.lines)[..day] and @hotel == old @hotel
+  claim @best == old @best
 
   @season = @season.back_to(day)
   @notice = :quiet
 }
 
 pub fn Stay.ask_for_hint(edit self) {
-  claim @season == old @season and @hotel == old @hotel
+  claim @season == old @season and @hotel == old @hotel and @best == old @best
+  claim if @record().passes_through(@season) and @record().day() > @season.day() {
+    @notice is :hinted(_, _)
+  }
 
   // Whoever takes a hint is never refused.
   claim if @notice is :hinted(melt, _) { is_allowed(@season.sentence(), @season.weather(), melt) }

@@ -15,7 +15,7 @@ pub view Brochure(on.close) {
   <Leaflet title="Choose a hotel" on.close={on.close()}>
     <ul class="brochure">
       for hotel in game.built_in key hotel.name {
-        <Listing name={hotel.name} opening={hotel.record.lines[0]} on.choose={choose(hotel)}>
+        <Listing name={hotel.name} opening={hotel.found.lines[0]} on.choose={choose(hotel)}>
           <Score hotel={hotel}/>
         </Listing>
       }
@@ -43,8 +43,8 @@ view Listing(name: Str, opening: Sentence, children: view(), on.choose) {
 }
 
 view Score(hotel: Hotel) {
-  live best = game.best_at(hotel)
-  live record = hotel.record.day()
+  live best = game.best_at(hotel).day()
+  live record = hotel.record(game.best_at(hotel)).day()
 
   <span class="score" class.matched={@best >= @record}>
     if @best >= @record { <Icon name={icons.trophy}/> }

@@ -44,7 +44,7 @@ test "each hotel that's been played is listed once, and is found as it was left"
   var left = Map<Text, Text>()
   for text in texts {
     tab.visit("/?sentence={text.replace(" ", "+")}")
-    play(tab, (hotels.for_sentence(text) else panic("it reads properly")).record.back_to(2))
+    play(tab, (hotels.for_sentence(text) else panic("it reads properly")).found.back_to(2))
     left[text] = over_the_door(tab)
   }
 
@@ -76,7 +76,7 @@ test "the last hotel leads on to the first, and so does a carved one" {
   set_time_limit(120s)
   text = each("many sparkling planets startled your friends", "sting")
   tab = open_page(address: "/?sentence={text.replace(" ", "+")}")
-  play(tab, (hotels.for_sentence(text) else panic("it reads properly")).record)
+  play(tab, (hotels.for_sentence(text) else panic("it reads properly")).found)
   tab.click("Next hotel")
   expect over_the_door(tab) == "THE STRANGER SPLAYS THE STRINGS"
 }

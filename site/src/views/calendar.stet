@@ -4,7 +4,7 @@ import ../game
 
 pub view Calendar() {
   live today = game.season.day()
-  live record = game.hotel.record.day()
+  live record = game.record.day()
 
   <div class="calendar">
     <p class="figure today">"Day " <strong>{@today}</strong></p>

@@ -12,7 +12,7 @@ table Author | label: Str {
 
 pub view Closing() {
   var author = Author.player
-  live shown = if @author == :player { game.season } else { game.hotel.record }
+  live shown = if @author == :player { game.season } else { game.record }
 
   fn copy_poem() {
     if await Clipboard.write(poem.as_text(game.hotel.name, @shown)) {

@@ -47,7 +47,7 @@ test "Undo opens a closed hotel again" {
 
 test "the record can be played on the page" {
   tab = open_page()
-  play(tab, hotels.all()[0].record)
+  play(tab, hotels.all()[0].found)
   expect tab.texts(css(".note"))
     == ["Nothing more can melt, so the hotel closes after 12 days. That equals the record!"]
   tab.click("Hotels")
@@ -85,7 +85,7 @@ test "a season that's one day short doesn't equal the record" {
 
 test "both poems have each sentence that was over the door, in order" {
   tab = open_page()
-  record = hotels.all()[0].record
+  record = hotels.all()[0].found
   var displayed: List<Text> = [over_the_door(tab)]
   for day, melt in record.melts {
     click_piece(tab, record.lines[day], melt)
@@ -102,7 +102,7 @@ test "revealing one hotel's record doesn't give away another's" {
   tab = open_page()
   close_early(tab)
   visit(tab, "Plover Lodge")
-  play(tab, hotels.all()[1].record)
+  play(tab, hotels.all()[1].found)
   tab.click("Reveal the record")
   visit(tab, "The Stranger’s Rest")
   expect tab.texts(css(".poem li")) == short_poem

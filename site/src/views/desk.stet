@@ -66,7 +66,7 @@ view Today() {
 
 view Closed() {
   live days = game.season.day()
-  live short_by = game.hotel.record.day() - @days
+  live short_by = game.record.day() - @days
   live is_suns_fault = not allowed_melts(game.season.sentence(), :cloud).is_empty()
 
   <Glossed/>
@@ -91,7 +91,7 @@ view Hint(melt: Melt, last_day: Int) {
   <p class="note">
     <strong>"Try {melt.describe(today)}."</strong>
     " The concierge sees a way to day {last_day}"
-    if last_day < game.hotel.record.day() { ", but none to the record from here." } else { "." }
+    if last_day < game.record.day() { ", but none to the record from here." } else { "." }
   </p>
 }
 

@@ -19,7 +19,7 @@ var pointed: Melt? = none
 live stage = if @is_narrow { layout.narrow } else { layout.wide }
 live goals = goals_for(game.season, @stage.panel)
 
-live todays_outlook = outlook_for(game.season, game.hotel.record)
+live todays_outlook = outlook_for(game.season, game.record)
 
 live marks = Marks {
   pointed: if @pointed is some(name) { @goals.get(name)?.melt } else { none },
