@@ -34,7 +34,9 @@ Where the brief is silent, these were decided:
 - A side is the first or last half of the words, even where a phone wraps them. A middle word is on both sides. Each hotel has a week of weather, which repeats.
 - A command, such as SING, is a sentence. The grammar judges form and not sense, so it passes some nonsense, and a few slips, such as SHE IS MERE and SHE DID BE COLD. It refuses English that it doesn't cover, such as DO NOT SING, YOU AND I SING, ALL SNOW MELTS and most questions.
 - A word that comes more than once is named with its number, as in THE (word 4). A fault of grammar is counted in the sentence that would be left.
-- Your own sentence may have up to 44 letters. Its record is the best that a bounded search finds, so it might be beaten, even by following hints. A hint comes from the same search, and can miss a way to the record.
+- Your own sentence may have up to 44 letters.
+- A hotel's record is the longer of two seasons: the one that a bounded search found, and your best there. On a tie, the search's stays, and of your own, the earlier. Your record is kept in your browser, so a friend's link shows the search's.
+- Whenever today's sentence is the record's sentence for the same day, a hint sees at least as far as the record. Elsewhere it comes from the search alone, and can miss a way to the record.
 - The address always names the hotel on show. A link whose sentence can't be played opens the last hotel that was visited, or the first.
 - Tabs at the same hotel play one season. A tab that was frozen catches up at its first move, in place of making it.
 
@@ -49,7 +51,8 @@ These hold for every sentence and forecast, in calls that return. "Reads properl
 - A refusal blames the shade exactly when the piece is in the shade. Otherwise it gives the fault in the sentence that would be left (`season.stet`).
 - If a sentence has an unknown word, its fault is the first of those. If not, it's the word at which the last way to read it gave out, or its unfinished end. The message begins by naming that word or place, unless no word is left at all. Where the grammar fails at a word that comes more than once, it gives the word's number (`judge.stet`, `explanation.stet`, `sentence.stet`).
 - The poem is every sentence of the season, letter for letter and in order, with only capitals changed and a comma or a full stop added. So is its copy, under the heading. The part that's picked out in each line is the very letter or word that melted (`poem.stet`).
-- The season that's being played has the same opening sentence and forecast as the record beside it, and the desk's refusal is about today's sentence. A hint is an allowed melt, from which a real season reaches the day that it names (`stay.stet`).
+- The record is the longer of the search's season and your best, or the search's on a tie. It has the same opening sentence and forecast as the season that's being played, and is never shorter than it. The best follows each melt, and Undo and Start over leave it alone (`hotels.stet`, `stay.stet`).
+- The desk's refusal is about today's sentence. A hint is an allowed melt, from which a real season reaches the day that it names. Where the record had today's sentence on the same day and went on, a hint is given, and it names the record's last day or a later one (`stay.stet`).
 - Saved melts are played in order, up to the first that the rules forbid. A season that's noted in the ledger comes back exactly, that hotel's best becomes the longer of the two, and no other hotel's season or best changes. That supposes that a sentence always comes with the same forecast (`season.stet`, `ledger.stet`).
 - A typed sentence is turned away only for a reason that's true of its words, and otherwise its hotel opens under just those words. Reading the words from the text is only tested (`hotels.stet`).
 
@@ -57,7 +60,7 @@ These hold for every sentence and forecast, in calls that return. "Reads properl
 
 - That the vocabulary and grammar agree with English, by examples. The word lists were written by hand, and haven't been checked against a dictionary.
 - The reason that follows the place in a refusal, the parts of speech, and the poem's capitals and dates.
-- That no season beats a built-in hotel's record, by trying every sentence that can be reached. That a hint is given at all, and that following the hints reaches the record.
+- That no season beats a built-in hotel's record, by trying every sentence that can be reached. That a hint is given away from the record's sentences, and that following the hints reaches the record.
 - That a built-in hotel's sentence gets that hotel's forecast, even when it's typed, and that no release changes that forecast or shortens the record. A stricter grammar or vocabulary could still cut a saved season short.
 - That nothing panics, and that the door's pieces and shade agree with the rules, on random ways through the built-in hotels.
 - That the page saves its ledger and reads it back, with two tabs too, and links. A browser has no lock on its storage, so if two tabs save within a few milliseconds, one change may be lost.

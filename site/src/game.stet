@@ -16,6 +16,7 @@ var stay = Stay(first_hotel(), @saved.value)
 pub live hotel = @stay.hotel
 pub live season = @stay.season
 pub live record = @stay.record()
+pub live holds_record = @stay.holds_record()
 pub live notice = @stay.notice
 pub live is_closed = @season.is_over()
 

@@ -21,7 +21,7 @@ pub fn Hotel.record(self, best: Season) -> Season {
   claim result.day() >= best.day() and result.day() >= @found.day()
   claim if best.day() == @found.day() { result == @found }
 
-  @found
+  @found.or_longer(best)
 }
 
 // A hotel that hasn't been checked yet. Its melts are only a proposal for a record.

@@ -22,9 +22,11 @@ pub fn Ledger.current(self, opening: Season) -> Season {
 }
 
 pub fn Ledger.best(self, opening: Season) -> Season {
-  claim result.continues(opening)
+  claim result.continues(opening) and result.day() >= @current(opening).day()
 
-  opening.after(@entry(opening).best)
+  // Only in a ledger that was edited by hand can the current season be the longer.
+  entry = @entry(opening)
+  opening.after(entry.best).or_longer(opening.after(entry.current))
 }
 
 pub fn Ledger.note(edit self, season: Season) {
@@ -32,6 +34,8 @@ pub fn Ledger.note(edit self, season: Season) {
   spec opening = season.back_to(1)
   claim @current(opening) == season
   claim @best(opening).day() == max(old @best(opening).day(), season.day())
+  claim @best(opening)
+    == if season.day() > old @best(opening).day() { season } else { old @best(opening) }
 
   // Nothing that's done at one hotel costs the player their season or their best at another.
   claim every other: Season {
@@ -43,7 +47,7 @@ pub fn Ledger.note(edit self, season: Season) {
   }
 
   earlier = @best(season.back_to(1))
-  best = if season.day() > earlier.day() { season.melts } else { earlier.melts }
+  best = earlier.or_longer(season).melts
   proof replay_is_exact(opening, season)
   proof replay_is_exact(opening, earlier)
   @entries[name_of(season)] = Entry { current: season.melts, best }

@@ -18,3 +18,9 @@ test "a forged best counts only as far as it's real, and a real one replaces it"
   ledger.note(opening().after([:letter(1, 0), :letter(0, 0)]))
   expect ledger.best(opening()).day() == 3
 }
+
+test "a best is never shorter than the current season, even in a forged ledger" {
+  var ledger = Ledger {}
+  ledger.entries["SHE SPLAYS"] = Entry { current: [:letter(0, 0)] }
+  expect ledger.best(opening()).day() == 2
+}

@@ -137,9 +137,26 @@ pub spec fn Season.opens_like(self, other: Season) -> Bool {
   @lines[0] == other.lines[0] and @forecast == other.forecast
 }
 
+// On a tie, this one stays.
+pub fn Season.or_longer(self, other: Season) -> Season {
+  if other.day() > @day() { other } else { self }
+}
+
 // Whether this season showed the other's latest sentence on the same day, by whatever way it came.
 pub fn Season.passes_through(self, other: Season) -> Bool {
   other.day() <= @day() and @lines[other.day() - 1] == other.sentence()
+}
+
+// Plays on as another season did from today, if it had today's sentence too.
+pub fn Season.following(self, guide: Season) -> Season {
+  require guide.forecast == @forecast
+  claim result.continues(self)
+  claim if guide.passes_through(self) { result.day() == guide.day() }
+
+  if not guide.passes_through(self) { return self }
+  followed = @after(guide.melts[@melts.size..])
+  proof same_melts_leave_same_lines(followed, guide, @melts.size, followed.melts.size)
+  followed
 }
 
 // A season's melts are all that has to be kept, since playing them again gives back the whole of
@@ -149,15 +166,15 @@ pub proof fn replay_is_exact(opening: Season, season: Season) {
   claim opening.after(season.melts) == season
 
   replayed = opening.after(season.melts)
-  same_melts_leave_same_lines(replayed, season, replayed.melts.size)
+  same_melts_leave_same_lines(replayed, season, 0, replayed.melts.size)
 }
 
-proof fn same_melts_leave_same_lines(one: Season, other: Season, count: Size) {
-  require one.opens_like(other), count <= one.melts.size, count <= other.melts.size
-  require every i in 0..count { one.melts[i] == other.melts[i] }
-  claim every i in 0..=count { one.lines[i] == other.lines[i] }
+proof fn same_melts_leave_same_lines(one: Season, other: Season, from: Size, to: Size) {
+  require from <= to, to <= one.melts.size, to <= other.melts.size
+  require one.lines[from] == other.lines[from], every i in from..to { one.melts[i] == other.melts[i] }
+  claim every i in from..=to { one.lines[i] == other.lines[i] }
 
-  if count > 0 { same_melts_leave_same_lines(one, other, count - 1) }
+  if to > from { same_melts_leave_same_lines(one, other, from, to - 1) }
 }
 
 pub fn allowed_melts(sentence: [Word], weather: Weather) -> List<Melt> {

@@ -54,17 +54,23 @@ pub fn Stay.record(self) -> Season {
   @hotel.record(@best)
 }
 
+// Whether the player has outlasted the search.
+pub fn Stay.holds_record(self) -> Bool {
+  claim result == (@record() != @hotel.found)
+
+  @best.day() > @hotel.found.day()
+}
+
 pub fn Stay.catch_up(edit self, ledger: Ledger) {
   claim @hotel == old @hotel and @season == ledger.current(@hotel.opening())
   claim @best == ledger.best(@hotel.opening())
 
   // What's played at another hotel doesn't interrupt the desk.
-  claim if @season == old @season { @notice == old @notice }
+  claim if @season == old @season and @record() == old @record() { @notice == old @notice }
 
-  latest = ledger.current(@hotel.opening())
-  if latest == @season { return }
-  @season = latest
-  @notice = :quiet
+  latest = Stay(@hotel, ledger)
+  is_unchanged = latest.season == @season and latest.record() == @record()
+  if is_unchanged { @best = latest.best } else { self = latest }
 }
 
 // Returns false if the melt is refused.
@@ -80,6 +86,7 @@ pub fn Stay.melt(edit self, melt: Melt) -> Bool {
   claim @best == if @season.day() > old @best.day() { @season } else { old @best }
 
   refusal = @season.melt(melt)
+  @best = @best.or_longer(@season)
   @notice = if refusal is some(reason) { :refused(melt, reason) } else { :quiet }
   refusal is none
 }
@@ -102,6 +109,7 @@ pub fn Stay.ask_for_hint(edit self) {
   // Whoever takes a hint is never refused.
   claim if @notice is :hinted(melt, _) { is_allowed(@season.sentence(), @season.weather(), melt) }
 
-  longest = longest_from(@season)
+  // The record wins a tie, since the search may not find its own way again tomorrow.
+  longest = @season.following(@record()).or_longer(longest_from(@season))
   if longest.melts.get(@season.melts.size) is some(next) { @notice = :hinted(next, longest.day()) }
 }

@@ -4,7 +4,8 @@ import ./poem { verses }
 import ./scene/carving { goals_for }
 import ./scene/layout
 import ./season { allowed_melts }
-import ./sentence { melted, spell, written }
+import ./sentence { carved, melted, spell, written }
+import ./weather { Forecast }
 
 // Tries each piece that the door offers today, as a click on it would.
 fn try_every_piece(stay: Stay) {
@@ -41,4 +42,41 @@ test "any way through any hotel can be shown, hinted at and explained" (picks: [
   stay.go_back_to(stay.season.day() - 1)
   stay.ask_for_hint()
   expect stay.notice is :hinted(_, _)
+}
+
+// A hotel whose search gave up after one melt, at SHE SLAYS THE STRINGS.
+fn easy_hotel() -> Hotel {
+  opening = Season.open(carved("SHE SPLAYS THE STRINGS"), Forecast("-"))
+  Hotel { name: "Inn", found: opening.after([:letter(1, 1)]) }
+}
+
+test "the search keeps the record on a tie, and so does the player's earlier season" {
+  var stay = Stay(easy_hotel(), Ledger {})
+  expect stay.melt(:letter(0, 0))
+  expect stay.record() == easy_hotel().found and not stay.holds_record()
+  expect stay.melt(:word(2))
+  stay.go_back_to(2)
+  expect stay.melt(:letter(1, 0))
+  expect written(stay.record().sentence()) == "HE SPLAYS STRINGS" and stay.holds_record()
+}
+
+test "a season can join the record from another way, on the same day only" {
+  opening = easy_hotel().opening()
+  record = opening.after([:letter(0, 0), :word(2), :letter(1, 0), :word(2)])
+  joined = opening.after([:word(2), :letter(0, 0)]).following(record)
+  expect joined.day() == 5 and written(joined.lines[1]) == "SHE SPLAYS STRINGS"
+
+  slow = opening.after([:letter(3, 2), :word(2), :word(2)])
+  early = opening.after([:word(2), :word(2)])
+  expect early.sentence() == slow.sentence()
+    and early.following(slow.after([:letter(0, 0)])) == early
+}
+
+test "a record that's set in another tab replaces this one's, and takes its hint away" {
+  var stay = Stay(easy_hotel(), Ledger {}), ledger = Ledger {}
+  stay.ask_for_hint()
+  ledger.note(stay.season.after([:letter(0, 0), :word(2)]))
+  ledger.note(stay.season)
+  stay.catch_up(ledger)
+  expect stay.season.day() == 1 and stay.record().day() == 3 and stay.notice == :quiet
 }

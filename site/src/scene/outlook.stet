@@ -9,7 +9,7 @@ pub data Outlook { thaw: F64, left_sun: F64, right_sun: F64, night: F64, guests:
 pub fn outlook_for(season: Season, record: Season) -> Outlook {
   is_closed = season.is_over()
   Outlook {
-    thaw: min(F64(season.melts.size) / F64(max(record.melts.size, 1)), 1.0),
+    thaw: F64(season.melts.size) / F64(max(record.melts.size, 1)),
     left_sun: one_if(season.weather() == :left_sun and not is_closed),
     right_sun: one_if(season.weather() == :right_sun and not is_closed),
     night: one_if(is_closed),

@@ -9,7 +9,7 @@ pub view Calendar() {
   <div class="calendar">
     <p class="figure today">"Day " <strong>{@today}</strong></p>
     <ol aria-label="The forecast">
-      for day in 1..=max(@record, @today) {
+      for day in 1..=@record {
         sky = game.season.forecast.on(day)
         <li
           class="{sky.name}"

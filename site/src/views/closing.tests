@@ -63,15 +63,15 @@ test "a carved sentence's record can be beaten, and the desk says so" {
   better = longest_from(hotel.opening(), width: 1500)
   tab = open_page(address: "/?sentence={text.replace(" ", "+")}")
   play(tab, better.back_to(22))
-  expect tab.texts(css(".today, .record")) == ["Day 22", "Record 21"]
+  expect tab.texts(css(".today, .record")) == ["Day 22", "Record 22"]
   expect tab.texts(css(".calendar [aria-current=true]")) == ["22 Cloudy"]
 
   click_piece(tab, better.lines[21], better.melts[21])
   expect tab.texts(css(".note"))
-    == ["Nothing more can melt, so the hotel closes after 23 days. That beats the record!"]
+    == ["Nothing more can melt, so the hotel closes after 23 days. The record is yours!"]
   expect tab.count(css(".poem li")) == 23
   tab.click("Reveal the record")
-  expect tab.count(css(".poem li")) == 21
+  expect tab.count(css(".poem li")) == 23
 }
 
 test "a season that's one day short doesn't equal the record" {

@@ -77,7 +77,7 @@ view Closed() {
       "The record is {@short_by.with_noun("day", "days")} longer."
     } else {
       <strong>
-        if @short_by == 0 { "That equals the record!" } else { "That beats the record!" }
+        if game.holds_record { "The record is yours!" } else { "That equals the record!" }
       </strong>
     }
     <span class="narrow-only">" Its poem is below."</span>
