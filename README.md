@@ -10,7 +10,7 @@ A word game on a canvas. An ice hotel stays open as long as the sentence over it
 
 That season lasted five days. The record is twelve.
 
-Click a letter to melt it, or the drop under a word to melt all of it. From the keyboard, Tab to the sentence and use the arrows and Enter, with H for a hint and U to undo. There are seven hotels, and you can carve a sentence of your own and share it by the page's address. Your sentences, seasons and bests are kept in the browser, and are found under Hotels.
+Click a letter to melt it, or the drop under a word to melt all of it. From the keyboard, Tab to the sentence and use the arrows and Enter, with H for a hint and U to undo. There are seven hotels, and you can carve a sentence of your own and share it by the page's address. Your sentences, seasons and bests are kept in the browser, and are found under Hotels, where a best of two days or more has its poem to read and copy.
 
 It's written in Stet, whose pages are experimental. It has been tried only in Chromium.
 
@@ -37,6 +37,7 @@ Where the brief is silent, these were decided:
 - Your own sentence may have up to 44 letters.
 - A hotel's record is the longer of two seasons: the one that a bounded search found, and your best there. On a tie, the search's stays, and of your own, the earlier. Your record is kept in your browser, so a friend's link shows the search's.
 - Whenever today's sentence is the record's sentence for the same day, a hint sees at least as far as the record. Elsewhere it comes from the search alone, and can miss a way to the record.
+- A best poem ends where that season did, even if it never closed. Reading it changes no season, and doesn't change which hotel is on show.
 - The address always names the hotel on show. A link whose sentence can't be played opens the last hotel that was visited, or the first.
 - Tabs at the same hotel play one season. A tab that was frozen catches up at its first move, in place of making it.
 

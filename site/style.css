@@ -137,17 +137,13 @@ main {
   grid-area: 1 / 2 / -1;
   align-self: start;
   margin: 22px 22px 0;
-  padding: 8px 22px 20px;
-  border-radius: 8px;
-  background: #fbf7ec;
-  color: #1d2b4a;
-  text-align: center;
   box-shadow: 0 12px 40px #0008;
   animation: appear .7s .4s backwards;
 }
 
-.closing :is([role=tablist], footer) { justify-content: center }
-.closing h2 { margin: 18px 0 0; font-style: italic }
+.paper { padding: 8px 22px 20px; border-radius: 8px; background: #fbf7ec; color: #1d2b4a; text-align: center }
+.paper :is([role=tablist], footer) { justify-content: center }
+.paper h2 { margin: 18px 0 0; font-style: italic }
 .dates { margin: 2px 0 0; color: #5a6885; font-size: .8rem }
 .poem { margin: 14px 0 18px; padding: 0; font: 1.05rem/1.4 var(--font-heading); list-style: none }
 .poem li { margin: 0; animation: appear .6s backwards }
@@ -162,13 +158,14 @@ main {
 
 .leaflet { width: min(42rem, 100vw - 20px); max-width: none; background: var(--panel) }
 .leaflet > header { display: flex; align-items: center; justify-content: space-between }
-.leaflet h2 { margin: 0; color: var(--ice) }
+.leaflet > header h2 { margin: 0; color: var(--ice) }
 button.ghost:hover { background: var(--edge) }
 
 .brochure { display: grid; gap: 6px; padding: 0; list-style: none }
-.brochure li { margin: 0 }
+.brochure > li { display: grid; margin: 0; border-radius: 10px; background: var(--night) }
+.brochure > li > .ghost { justify-self: end; margin: 0 4px 4px; color: var(--ice) }
 
-.brochure button {
+.brochure .plain {
   display: flex;
   align-items: center;
   justify-content: space-between;
@@ -176,13 +173,12 @@ button.ghost:hover { background: var(--edge) }
   width: 100%;
   padding: 10px 14px;
   border-radius: 10px;
-  background: var(--night);
   text-align: left;
   white-space: normal;
 }
 
-.brochure button:hover { background: var(--edge) }
-.brochure [aria-current=true] { box-shadow: inset 0 0 0 2px var(--ice) }
+.brochure .plain:hover { background: var(--edge) }
+.brochure > li:has(> [aria-current=true]) { outline: 2px solid var(--ice); outline-offset: -2px }
 .brochure i { display: block; color: var(--faint); font: italic 1.05rem/1.4 var(--font-heading) }
 .score { display: flex; align-items: center; gap: 6px; color: var(--faint); white-space: nowrap }
 .score.matched { color: var(--sun) }
@@ -217,7 +213,8 @@ button.ghost:hover { background: var(--edge) }
   .note { font-size: .92rem }
   .calendar { align-items: start; gap: 6px }
   .calendar ol { display: grid; grid-template-columns: repeat(7, 1fr) }
-  .hotel > .closing { margin: 8px 0 0; padding-inline: 12px }
+  .hotel > .closing { margin: 8px 0 0 }
+  .paper { padding-inline: 12px }
 }
 
 @media (prefers-reduced-motion: reduce) {

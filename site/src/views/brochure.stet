@@ -3,7 +3,9 @@ import icons { Icon }
 import ../game
 import ../hotels { Hotel }
 import ../poem { in_sentence_case }
+import ../season { Season }
 import ../sentence { Sentence, written }
+import ./keepsake { Keepsake }
 import ./leaflet { Leaflet }
 
 pub view Brochure(on.close) {
@@ -15,13 +17,13 @@ pub view Brochure(on.close) {
   <Leaflet title="Choose a hotel" on.close={on.close()}>
     <ul class="brochure">
       for hotel in game.built_in key hotel.name {
-        <Listing name={hotel.name} opening={hotel.found.lines[0]} on.choose={choose(hotel)}>
-          <Score hotel={hotel}/>
+        best = game.best_at(hotel)
+        <Listing name={hotel.name} best={best} on.choose={choose(hotel)}>
+          <Score best={best.day()} record={hotel.record(best).day()}/>
         </Listing>
       }
       for i, best in game.carved_bests() key i {
-        opening = best.lines[0]
-        <Listing name={hotels.own_name} opening={opening} on.choose={choose(carved_hotel(opening))}>
+        <Listing name={hotels.own_name} best={best} on.choose={choose(carved_hotel(best.lines[0]))}>
           if best.day() > 1 { <span class="score">"Best: {best.day()} days"</span> }
         </Listing>
       }
@@ -33,21 +35,21 @@ fn carved_hotel(opening: Sentence) -> Hotel {
   hotels.for_sentence(written(opening)) else panic("only a sentence that can be played is listed")
 }
 
-view Listing(name: Str, opening: Sentence, children: view(), on.choose) {
+view Listing(name: Str, best: Season, children: view(), on.choose) {
+  opening = best.lines[0]
+
   <li>
     <button class="plain" aria-current={opening == game.season.lines[0]} on.click={on.choose()}>
       <span><b>{name}</b><i>{in_sentence_case(opening)}</i></span>
       children()
     </button>
+    if best.day() > 1 { <Keepsake name={name} best={best}/> }
   </li>
 }
 
-view Score(hotel: Hotel) {
-  live best = game.best_at(hotel).day()
-  live record = hotel.record(game.best_at(hotel)).day()
-
-  <span class="score" class.matched={@best >= @record}>
-    if @best >= @record { <Icon name={icons.trophy}/> }
-    if @best > 1 { "{@best} of {@record} days" } else { "Record: {@record} days" }
+view Score(best: Int, record: Int) {
+  <span class="score" class.matched={best >= record}>
+    if best >= record { <Icon name={icons.trophy}/> }
+    if best > 1 { "{best} of {record} days" } else { "Record: {record} days" }
   </span>
 }
