@@ -1,5 +1,5 @@
-import test_tabs { BrowserTab, css }
-import ../player { open_page, over_the_door }
+import test_tabs { BrowserTab, css, wait }
+import ../player { open_page, over_the_door, visit }
 
 with test_tabs
 
@@ -26,4 +26,52 @@ test "a link that can be played gets no message, and nor does one with no words"
     tab.visit(address)
     expect message(tab).is_empty()
   }
+}
+
+test "a link is turned away just when Carve your own turns its text away, and in the same words" {
+  set_time_limit(180s)
+  (tab, carver) = (open_page(), open_page(browser: "carver"))
+  carver.click("Carve your own")
+  for text in [
+    "She splays!", "zz", "the owl", "a owl sings", "go", "101", "the café melts", "<b>sing</b>",
+    "sting", "sing and ".repeat(200), "w".repeat(44), "the the",
+  ] {
+    carver.type("Your sentence", text)
+    earlier = over_the_door(tab)
+    tab.visit("/?sentence={text.bytes.map(byte => "%{Int(byte).hex(2)}").join("")}")
+    if carver.is_disabled("Open the hotel") {
+      expect message(tab) == [heading] + carver.texts(css(".workshop p"))
+      expect over_the_door(tab) == earlier
+    } else {
+      expect message(tab).is_empty() and over_the_door(tab) != earlier
+    }
+  }
+}
+
+test "the message stays until it's dismissed or a move is made" {
+  set_time_limit(180s)
+  tab = open_page()
+  tab.click("Melt S, letter 1 of SPLAYS")
+  for step in ["Dismiss", "Melt L, letter 2 of PLAYS", "Undo", "Start over", "Hotels"] {
+    tab.visit("/?sentence=zz")
+    tab.click("Melt E, letter 7 of STRANGER")  // This is refused.
+    tab.click("Hint")
+    expect message(tab).first() == heading
+    if step == "Hotels" { visit(tab, "Plover Lodge") } else { tab.click(step) }
+    expect message(tab).is_empty()
+  }
+}
+
+test "neither time nor another tab's move takes the message away" {
+  set_time_limit(120s)
+  tab = open_page(address: "/?sentence=zz")
+  open_page().click("Melt S, letter 1 of SPLAYS")
+  wait(20s)
+  expect over_the_door(tab) == "THE STRANGER PLAYS THE STRINGS" and message(tab).first() == heading
+}
+
+test "the longest unknown word fits a phone" {
+  tab = open_page(address: "/?sentence={"w".repeat(44)}")
+  tab.resize(320, 700)
+  expect message(tab).first() == heading and not tab.overflows_horizontally(css("html"))
 }
