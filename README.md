@@ -38,7 +38,8 @@ Where the brief is silent, these were decided:
 - A hotel's record is the longer of two seasons: the one that a bounded search found, and your best there. On a tie, the search's stays, and of your own, the earlier. Your record is kept in your browser, so a friend's link shows the search's.
 - Whenever today's sentence is the record's sentence for the same day, a hint sees at least as far as the record. Elsewhere it comes from the search alone, and can miss a way to the record.
 - A best poem ends where that season did, even if it never closed. Reading it changes no season, and doesn't change which hotel is on show.
-- The address always names the hotel on show. A link whose sentence can't be played opens the last hotel that was visited, or the first.
+- The address always names the hotel on show. A link whose sentence can't be played opens the last hotel that was chosen or played at, or the first. It says so, with the reason that Carve your own gives, unless it has no words at all.
+- That message goes when it's dismissed, or at a move: a melt that's accepted, Undo, Start over or a choice of hotel. A hint, a refused melt and another tab's move leave it. A reload ends it too, since the address no longer holds the link.
 - Tabs at the same hotel play one season. A tab that was frozen catches up at its first move, in place of making it.
 
 ## What's proved
@@ -55,7 +56,7 @@ These hold for every sentence and forecast, in calls that return. "Reads properl
 - The record is the longer of the search's season and your best, or the search's on a tie. It has the same opening sentence and forecast as the season that's being played, and is never shorter than it. The best follows each melt, and Undo and Start over leave it alone (`hotels.stet`, `stay.stet`).
 - The desk's refusal is about today's sentence. A hint is an allowed melt, from which a real season reaches the day that it names. Where the record had today's sentence on the same day and went on, a hint is given, and it names the record's last day or a later one (`stay.stet`).
 - Saved melts are played in order, up to the first that the rules forbid. A season that's noted in the ledger comes back exactly, that hotel's best becomes the longer of the two, and no other hotel's season or best changes. That supposes that a sentence always comes with the same forecast (`season.stet`, `ledger.stet`).
-- A typed sentence is turned away only for a reason that's true of its words, and otherwise its hotel opens under just those words. Reading the words from the text is only tested (`hotels.stet`).
+- A typed sentence is turned away only for a reason that's true of its words, and otherwise its hotel opens under just those words. A link is objected to exactly when it has words and would be turned away, and for the same reason. Reading the words from the text is only tested (`hotels.stet`).
 
 ## What's only tested
 
@@ -80,4 +81,5 @@ The page uses Stet's look, icons, dialog, tabs, toasts, shortcuts and list_keys.
 
 - extra/undo, since a season already holds its whole history.
 - extra/data_table, since the hotels are a list of buttons, with nothing to sort or filter.
+- widgets/toasts for a bad link's message, since that marks a word of the sentence, and a toast holds only plain text.
 - widgets/tooltips, since a tip on a letter would cover its neighbors. The calendar's days have only a plain `title`.

@@ -28,6 +28,21 @@ main {
 .masthead { display: flex; align-items: center; gap: 4px; min-height: 56px }
 .masthead h1 { margin: 0 auto 0 0; color: var(--ice); font-size: 1.5rem; font-weight: 400 }
 
+.bad-link {
+  display: flex;
+  align-items: start;
+  justify-content: space-between;
+  gap: 8px;
+  margin-bottom: 10px;
+  padding: 10px 8px 12px 20px;
+  border: 1px solid var(--crack);
+  border-radius: 14px;
+  background: var(--panel);
+  overflow-wrap: anywhere;
+}
+
+.bad-link p:first-child { margin: 4px 0; font-size: 1rem }
+
 /* The picture */
 
 .door { position: relative; overflow: hidden; border-radius: 14px }

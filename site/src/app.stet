@@ -4,6 +4,7 @@ import ./game
 import ./keys
 import ./ledger
 import ./sound
+import ./views/bad_link { BadLink }
 import ./views/brochure { Brochure }
 import ./views/calendar { Calendar }
 import ./views/closing { Closing }
@@ -19,6 +20,7 @@ var popup: Popup? = none
 view Page() {
   <main class="dark" on.keydown={keys.press(event)}>
     <Masthead/>
+    <BadLink/>
     <div class="hotel" class.closed={game.is_closed}>
       <Door/>
       <Desk/>

@@ -1,7 +1,7 @@
 // The game that's being played, and all that the player can do to it.
 import router
 import storage
-import ./hotels { Hotel }
+import ./hotels { Draft, Hotel }
 import ./ledger { Ledger, name_of }
 import ./season { Season }
 import ./sentence { Melt }
@@ -13,6 +13,9 @@ live saved = storage.slot("ledger", Ledger {}, on.outside_change: catch_up())
 
 var stay = Stay(first_hotel(), @saved.value)
 
+// What's wrong with the link that opened the page, until the player has moved on.
+pub var bad_link: Draft? = hotels.objection_to(linked_text())
+
 pub live hotel = @stay.hotel
 pub live season = @stay.season
 pub live record = @stay.record()
@@ -20,8 +23,12 @@ pub live holds_record = @stay.holds_record()
 pub live notice = @stay.notice
 pub live is_closed = @season.is_over()
 
+fn linked_text() -> Text { router.query("sentence") else "" }
+
+pub fn dismiss_bad_link() { @bad_link = none }
+
 fn first_hotel() -> Hotel {
-  if hotels.for_sentence(router.query("sentence") else "") is some(linked) { return linked }
+  if hotels.for_sentence(linked_text()) is some(linked) { return linked }
   hotels.for_sentence(@saved.value.last_visited) else @built_in[0]
 }
 
@@ -54,7 +61,7 @@ pub fn melt(choice: Melt) {
     return
   }
 
-  save()
+  finish_move()
   sound.drip(@season.day())
   if @is_closed { sound.chime() }
 }
@@ -70,13 +77,13 @@ pub fn start_over() { go_back_to(1) }
 fn go_back_to(day: Int) {
   if was_behind() { return }
   @stay.go_back_to(day)
-  save()
+  finish_move()
 }
 
 pub fn visit(take place: Hotel) {
   @saved.read_again()
   @stay = Stay(place, @saved.value)
-  save()
+  finish_move()
 }
 
 pub fn visit_next() {
@@ -84,7 +91,8 @@ pub fn visit_next() {
   visit(@built_in[(here + 1) % @built_in.size])
 }
 
-fn save() {
+fn finish_move() {
+  dismiss_bad_link()
   played = @season
   @saved.change(it => it.note(played))
 }

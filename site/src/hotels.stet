@@ -88,6 +88,16 @@ pub fn read_draft(text: Str) -> Draft {
   if opening.is_over() { :frozen_solid } else { :ready(opening) }
 }
 
+// Why a link's text opens no hotel. A text with no words asks for none, and so isn't at fault.
+pub fn objection_to(text: Str) -> Draft? {
+  spec has_no_words = typed_words(text) is some([])
+  claim (result is none) == (has_no_words or read_draft(text) is :ready(_))
+  claim if result is some(draft) { draft == read_draft(text) }
+
+  draft = read_draft(text)
+  if draft is :ready(_) | :faulty([], _) { none } else { draft }
+}
+
 // Finds the hotel that opens under this sentence, or else builds one.
 pub fn for_sentence(text: Str) -> Hotel? {
   claim (result is not none) == (read_draft(text) is :ready(_))

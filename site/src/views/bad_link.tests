@@ -31,13 +31,14 @@ test "a link that can be played gets no message, and nor does one with no words"
 test "a link is turned away just when Carve your own turns its text away, and in the same words" {
   set_time_limit(180s)
   (tab, carver) = (open_page(), open_page(browser: "carver"))
+  visit(tab, "The Bestiary")
+  earlier = over_the_door(tab)
   carver.click("Carve your own")
   for text in [
     "She splays!", "zz", "the owl", "a owl sings", "go", "101", "the café melts", "<b>sing</b>",
     "sting", "sing and ".repeat(200), "w".repeat(44), "the the",
   ] {
     carver.type("Your sentence", text)
-    earlier = over_the_door(tab)
     tab.visit("/?sentence={text.bytes.map(byte => "%{Int(byte).hex(2)}").join("")}")
     if carver.is_disabled("Open the hotel") {
       expect message(tab) == [heading] + carver.texts(css(".workshop p"))

@@ -32,7 +32,7 @@ pub view Workshop(on.close) {
   </Leaflet>
 }
 
-view Verdict(draft: Draft) {
+pub view Verdict(draft: Draft) {
   match draft {
     :faulty([], _) => <p class="note">
       "Words that hide other words last the longest, as PLANETS hides PLANTS, PANTS and ANTS."
