@@ -22,3 +22,18 @@ test "the longest forecast fits a tablet" {
   expect tab.count(css(".calendar li")) == 26
   expect not tab.overflows_horizontally(css("html"))
 }
+
+test "every day's icon sits clear of its edges, at any width" {
+  set_time_limit(120s)
+  tab = open_page(address: "/?sentence=many+sparkling+planets+startled+your+friends")
+  for width in [390, 320, 360, 760, 780, 1000, 1280] {
+    tab.resize(width, 900)
+    icons = tab.bounding_boxes(css(".calendar svg"))
+    expect icons.size == 26
+    for i, day in tab.bounding_boxes(css(".calendar li")) {
+      // Today's ring takes up the first two pixels.
+      left = icons[i].x - day.x
+      expect min(left, day.width - icons[i].width - left) >= 3.5
+    }
+  }
+}
