@@ -1,5 +1,9 @@
+import json
 import test_tabs { BoundingBox, BrowserTab, css, wait }
-import ../player { open_page }
+import ../hotels
+import ../ledger { Ledger }
+import ../player { click_piece, open_page }
+import ../weather { Weather }
 
 with test_tabs
 
@@ -29,4 +33,55 @@ test "on a phone, the rays fall on the words that can melt, and not on the row a
   wait(3s)
   expect sunlit_words(tab, ["FOUR", "OLD", "BEASTS", "FEAST", "THERE"])
     == ["BEASTS", "FEAST", "THERE"]
+}
+
+fn has_any_ray(tab: BrowserTab, letters: [BoundingBox]) -> Bool {
+  canvas = tab.bounding_box(css("canvas"))
+  letters.any(letter => has_ray(tab, canvas, letter))
+}
+
+fn letters(tab: BrowserTab, which: Str) -> List<BoundingBox> {
+  tab.bounding_boxes(css(".pieces [aria-label*=', letter']{which}"))
+}
+
+test "under either sun and however the words wrap, rays fall on lit words and on no shaded one" {
+  set_time_limit(240s)
+  tab = open_page()
+  tab.set_reduced_motion(true)
+  tab.resize(each(390, 1280), 900)
+  for text in [
+    "these gold plovers never swing there",
+    "the waiters strained brandy near the hearths",
+    "many sparkling planets startled your friends",
+    "she swings the gold crowns",
+    "{"o ".repeat(42)}go",  // This takes two rows even on the wide stage.
+  ] {
+    season = (hotels.for_sentence(text) else panic("it reads properly")).found
+    for sun in [Weather.left_sun, :right_sun] {
+      var ledger = Ledger {}
+      ledger.note(season.back_to(1 + (season.forecast.days.find(sun) else panic("it shines"))))
+      tab.store(:local, "ledger", json.encode(ledger))
+      tab.visit("/")
+      wait(1s)
+      shaded = letters(tab, ".shaded")
+      expect shaded.size > 0 and not has_any_ray(tab, shaded)
+      expect has_any_ray(tab, letters(tab, ":not(.shaded)"))
+    }
+  }
+}
+
+test "yesterday's rays leave a word as soon as it's in the shade" {
+  set_time_limit(120s)
+  season = hotels.all()[6].found  // Its sun goes from left to right on day 3.
+  tab = open_page(address: "/?sentence=many+sparkling+planets+startled+your+friends")
+  click_piece(tab, season.lines[0], season.melts[0])
+  wait(3s)
+  first_word = letters(tab, "")[..season.lines[1][0].size]
+  expect has_any_ray(tab, first_word)
+
+  tab.set_frame_rate(30)
+  wait(500ms)
+  click_piece(tab, season.lines[1], season.melts[1])
+  wait(70ms)
+  expect not has_any_ray(tab, first_word)
 }
