@@ -31,7 +31,7 @@ It's written in Stet, whose pages are experimental. It has been tried only in Ch
 Where the brief is silent, these were decided:
 
 - A refused melt costs nothing. The hotel closes on the day when no melt is allowed, and the score is the number of sentences that it displayed. Undo and hints are free too.
-- A side is the first or last half of the words, even where a phone wraps them. A middle word is on both sides. Each hotel has a week of weather, which repeats.
+- A side is the first or last half of the words, even where a phone wraps them. A middle word is on both sides. The sun's rays fall on no shaded word, at any width. Each hotel has a week of weather, which repeats.
 - A command, such as SING, is a sentence. The grammar judges form and not sense, so it passes some nonsense, and a few slips, such as SHE IS MERE and SHE DID BE COLD. It refuses English that it doesn't cover, such as DO NOT SING, YOU AND I SING, ALL SNOW MELTS and most questions.
 - A word that comes more than once is named with its number, as in THE (word 4). A fault of grammar is counted in the sentence that would be left.
 - Your own sentence may have up to 44 letters.
@@ -66,7 +66,7 @@ These hold for every sentence and forecast, in calls that return. "Reads properl
 - That a built-in hotel's sentence gets that hotel's forecast, even when it's typed, and that no release changes that forecast or shortens the record. A stricter grammar or vocabulary could still cut a saved season short.
 - That nothing panics, and that the door's pieces and shade agree with the rules, on random ways through the built-in hotels.
 - That the page saves its ledger and reads it back, with two tabs too, and links. A browser has no lock on its storage, so if two tabs save within a few milliseconds, one change may be lost.
-- All that the page shows. Page tests read back its figures, messages and poems, which word a refusal marks, and some of the canvas's pixels.
+- All that the page shows. Page tests read back its figures, messages and poems, which word a refusal marks, and some of the canvas's pixels. They look for rays at every shaded letter of a few sentences, at a phone's width and a desktop's.
 - Reduced motion. The canvas is checked by its pixels, but the poem's animations only by reading the style sheet.
 
 That each built-in hotel's sentence reads properly is checked when the page is built, and again when it opens.

@@ -99,11 +99,12 @@ main {
 .calendar .past { opacity: .45 }
 .calendar [aria-current=true] { color: white; box-shadow: inset 0 0 0 2px var(--ice) }
 
-/* A sunny day is lit on the side that will melt. */
+/* A sunny day is lit on the side that will melt, and its sun leans that way as far as there's room. */
+.calendar svg { --lean: clamp(0px, 100% - 26px, 50%) }
 .calendar .left_sun { background-image: linear-gradient(to right, var(--warmth), #0000 70%) }
 .calendar .right_sun { background-image: linear-gradient(to left, var(--warmth), #0000 70%) }
-.calendar .left_sun svg { margin-right: 50%; color: var(--sun) }
-.calendar .right_sun svg { margin-left: 50%; color: var(--sun) }
+.calendar .left_sun svg { margin-right: var(--lean); color: var(--sun) }
+.calendar .right_sun svg { margin-left: var(--lean); color: var(--sun) }
 
 /* The front desk */
 

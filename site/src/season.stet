@@ -171,7 +171,8 @@ pub proof fn replay_is_exact(opening: Season, season: Season) {
 
 proof fn same_melts_leave_same_lines(one: Season, other: Season, from: Size, to: Size) {
   require from <= to, to <= one.melts.size, to <= other.melts.size
-  require one.lines[from] == other.lines[from], every i in from..to { one.melts[i] == other.melts[i] }
+  require one.lines[from] == other.lines[from],
+    every i in from..to { one.melts[i] == other.melts[i] }
   claim every i in from..=to { one.lines[i] == other.lines[i] }
 
   if to > from { same_melts_leave_same_lines(one, other, from, to - 1) }

@@ -44,10 +44,11 @@ pub data Marks { pointed: Melt? = none, hinted: Melt? = none, blamed: Size? = no
 
 fn Marks.picks(self, melt: Melt) -> Bool { @pointed == melt or @hinted == melt }
 
-// Apart from the area, each of these goes from 0 to 1.
+// Each number here goes from 0 to 1. A piece is in the shade at once, though it darkens slowly.
 pub data Piece {
   letter: Letter?,
   area: Area,
+  is_shaded: Bool = false,
   solidity: F64 = 0.0,
   shade: F64 = 0.0,
   glow: F64 = 0.0,
@@ -83,6 +84,7 @@ fn Piece.approach(edit self, goal: Goal, marks: Marks, seconds: F64) {
   word = goal.melt.word_index()
   is_picked = marks.picks(goal.melt) or marks.picks(:word(word))
   @solidity = min(@solidity + seconds / seconds_to_freeze, 1.0)
+  @is_shaded = goal.is_shaded
   @shade = ease(@shade, one_if(goal.is_shaded), 5.0 * seconds)
   @glow = ease(@glow, one_if(is_picked and not goal.is_shaded), 16.0 * seconds)
   @blame = ease(@blame, one_if(marks.blamed == word), 7.0 * seconds)

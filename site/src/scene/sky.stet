@@ -2,7 +2,7 @@
 import browser
 import math { tau }
 import ./carving { Carving }
-import ./layout { Stage }
+import ./layout { Area, Stage }
 import ./outlook { Outlook }
 import ./paint { Color, Pen, fade_down, fill_oval, fill_shape, fraction, mix, scatter }
 
@@ -12,6 +12,12 @@ const sunlight = Color(0xffeca8)
 // The sun's place, as shares of the stage's width and of the sky above the panel.
 const sun_inset = 0.13
 const sun_height = 0.3
+
+// How far the panel's frame stands out from it.
+const rim = 12.0
+
+// A shadow spills this far into the gap after its last word, so that no ray grazes a letter.
+const shadow_margin = 5.0
 
 pub fn draw_sky(pen: Pen, stage: Stage, outlook: Outlook, time: F64) {
   high =
@@ -96,21 +102,61 @@ fn draw_aurora(pen: Pen, stage: Stage, night: F64, time: F64) {
   }
 }
 
-// A beam falls from the sun onto just the words that it can melt.
+// A beam falls from the sun onto just the words that it can melt, down to their lowest row.
 pub fn draw_sunbeam(pen: Pen, stage: Stage, outlook: Outlook, carving: Carving) {
-  warm = carving.pieces.values().filter(piece => piece.shade < 0.5).map(piece => piece.area)
-  left = warm.map(area => area.x).min() else return
-  right = warm.map(area => area.right()).max() else return
-  (top, foot) = (stage.panel.y * sun_height, stage.panel.y + 60.0)
+  pieces = carving.pieces.values()
+  warm = pieces.filter(it => it.letter is not none and not it.is_shaded).map(it => it.area)
   for (across, strength) in [(sun_inset, outlook.left_sun), (1.0 - sun_inset, outlook.right_sun)] {
-    light = fade_down(pen, top, foot, sunlight.css(alpha: 0.0), sunlight.css(alpha: 0.0))
-    light.add_color_stop(0.2, sunlight.css(alpha: 0.5 * strength * strength))
-    light.add_color_stop(0.62, sunlight.css(alpha: 0.34 * strength * strength))
-    pen.fill_style = light
-    for ray in 0..7 {
-      (from, to) = (mix(left, right, F64(ray) / 6.7), mix(left, right, (F64(ray) + 0.7) / 6.7))
-      fill_shape(pen, [(stage.width * across, top), (from, foot), (to, foot)])
+    if strength < 0.01 { continue }
+    pen.save()
+    for piece in pieces {
+      if piece.is_shaded {
+        keep_off(pen, stage, shadow_of(piece.area, stage.panel, across < 0.5))
+      }
     }
+
+    draw_rays(pen, stage.width * across, stage.panel.y * sun_height, warm, strength * strength)
+    pen.restore()
+  }
+}
+
+// A shaded piece's shadow runs on to the panel's corner, away from the words that are lit. So the
+// shade is all of a piece, and no ray shows between its words.
+fn shadow_of(area: Area, panel: Area, is_sun_on_left: Bool) -> Area {
+  if is_sun_on_left {
+    (x, y) = (area.x - shadow_margin, area.y)
+    Area { x, y, width: panel.right() + rim - x, height: panel.bottom() + rim - y }
+  } else {
+    (x, y) = (panel.x - rim, panel.y - rim)
+    Area { x, y, width: area.right() + shadow_margin - x, height: area.bottom() - y }
+  }
+}
+
+// Nothing more is drawn on this area, until the pen is restored.
+fn keep_off(pen: Pen, stage: Stage, area: Area) {
+  pen.begin_path()
+  pen.rect(0, 0, stage.width, stage.height)
+  pen.rect(area.x, area.y, area.width, area.height)
+  pen.clip(:evenodd)
+}
+
+fn draw_rays(pen: Pen, x: F64, top: F64, targets: [Area], brightness: F64) {
+  foot = targets.map(area => area.bottom()).max() else return
+
+  // A ray that passes the corner of a higher row lands further out.
+  landings = targets.flat_map(area => {
+    [area.x, area.right()].map(corner => mix(x, corner, (foot - top) / (area.bottom() - top)))
+  })
+
+  left = landings.min() else return
+  right = landings.max() else return
+  light = fade_down(pen, top, foot, sunlight.css(alpha: 0.0), sunlight.css(alpha: 0.0))
+  light.add_color_stop(0.2, sunlight.css(alpha: 0.5 * brightness))
+  light.add_color_stop(0.62, sunlight.css(alpha: 0.34 * brightness))
+  pen.fill_style = light
+  for ray in 0..7 {
+    (from, to) = (mix(left, right, F64(ray) / 6.7), mix(left, right, (F64(ray) + 0.7) / 6.7))
+    fill_shape(pen, [(x, top), (from, foot), (to, foot)])
   }
 }
 

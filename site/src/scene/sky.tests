@@ -10,7 +10,7 @@ with test_tabs
 // The panel is a deep blue with hardly any red in it, so even a faint ray shows. The letters'
 // strokes keep clear of the top and the left side of their buttons, which is where this looks.
 fn has_ray(tab: BrowserTab, canvas: BoundingBox, letter: BoundingBox) -> Bool {
-  [(0.04, 0.3), (0.04, 0.7), (0.3, 0.04), (0.8, 0.04)].any(((across, down)) => {
+  [(0.0, 0.3), (0.0, 0.7), (0.3, 0.04), (0.8, 0.04)].any(((across, down)) => {
     x = letter.x - canvas.x + across * letter.width
     y = letter.y - canvas.y + down * letter.height
     tab.color_at(css("canvas"), x, y).r > 42
