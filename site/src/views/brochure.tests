@@ -149,3 +149,13 @@ test "the game goes on when the ledger can't be read or written" {
   tab.click("Melt S, letter 1 of SPLAYS")
   expect over_the_door(tab) == "THE STRANGER PLAYS THE STRINGS"
 }
+
+test "a best that an earlier release saved comes back whole" {
+  melts = `[{"letter":[2,3]},{"letter":[2,1]},{"word":1},{"letter":[2,1]},{"letter":[0,1]}]`
+  entry = `{"current":` + melts + `,"best":` + melts + `}`
+  tab = open_page()
+  tab.store(:local, "ledger", `{"entries":{"FOUR COLD BEASTS FEAST THERE":` + entry + `}}`)
+  expect scores(tab)[2] == "6 of 15 days"
+  visit(tab, "The Bestiary")
+  expect over_the_door(tab) == "FUR BATS FAST THERE"
+}
