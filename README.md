@@ -65,7 +65,7 @@ These hold for every sentence and forecast, in calls that return. "Reads properl
 - The reason that follows the place in a refusal, the parts of speech, and the poem's capitals and dates.
 - That no season beats a built-in hotel's record, by trying every sentence that can be reached. That a hint is given away from the record's sentences, and that following the hints reaches the record.
 - That a built-in hotel's sentence gets that hotel's forecast, even when it's typed, and that no release changes that forecast or shortens the record.
-- That no released word has lost a role or its article.
+- That no released word has lost a role or its article, that every released shape of sentence still reads, at any length, and that so do the 29,291 sentences that the built-in hotels can reach in any weather.
 - That nothing panics, and that the door's pieces and shade agree with the rules, on random ways through the built-in hotels.
 - That the page saves its ledger and reads it back, with two tabs too, and links. A browser has no lock on its storage, so if two tabs save within a few milliseconds, one change may be lost.
 - All that the page shows. Page tests read back its figures, messages and poems, which word a refusal marks, and some of the canvas's pixels. They look for rays at every shaded letter of a few sentences, at a phone's width and a desktop's.
@@ -78,6 +78,8 @@ Most of the scenery has only been looked at. The sounds have no test. Their outp
 ## The code
 
 It's all in site/src. The rules are the files at its top, apart from `app`, `game`, `keys` and `sound`, which hold the page's state. words/ has the word lists, scene/ lays out and draws the picture, and views/ has the markup.
+
+promised/ has the words and the grammar as they were released, for the tests to hold later releases to. When you release a new word or shape, add it there too, and never take one out. Don't build a new hotel on a sentence that could already be carved unless it keeps the carved weather, since players may have seasons there.
 
 The page uses Stet's look, icons, dialog, tabs, toasts, shortcuts and list_keys. It leaves these parts:
 
