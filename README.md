@@ -69,15 +69,16 @@ These hold for every sentence and forecast, in calls that return. "Reads properl
 - That nothing panics, and that the door's pieces and shade agree with the rules, on random ways through the built-in hotels.
 - That the page saves its ledger and reads it back, with two tabs too, and links. A browser has no lock on its storage, so if two tabs save within a few milliseconds, one change may be lost.
 - All that the page shows. Page tests read back its figures, messages and poems, which word a refusal marks, and some of the canvas's pixels. They look for rays at every shaded letter of a few sentences, at a phone's width and a desktop's.
+- Which notes are played, and that none is while the page is muted. The compiler checks that every note goes through the one function that obeys Mute.
 - Reduced motion. The canvas is checked by its pixels, but the poem's animations only by reading the style sheet.
 
 That each built-in hotel's sentence reads properly is checked when the page is built, and again when it opens.
 
-Most of the scenery has only been looked at. The sounds have no test. Their output and Mute were measured by hand in Chromium, but nobody has listened to them.
+Most of the scenery has only been looked at. The tests of sound stop at the speaker's port, so the browser's own output isn't tested, and nobody has listened to it.
 
 ## The code
 
-It's all in site/src. The rules are the files at its top, apart from `app`, `game`, `keys` and `sound`, which hold the page's state. words/ has the word lists, scene/ lays out and draws the picture, and views/ has the markup.
+It's all in site/src. The rules are the files at its top, apart from `app`, `game`, `keys`, `sound` and `speaker`, which hold the page's state. words/ has the word lists, scene/ lays out and draws the picture, and views/ has the markup.
 
 promised/ has the words and the grammar as they were released, for the tests to hold later releases to. When you release a new word or shape, add it there too, and never take one out. Don't build a new hotel on a sentence that could already be carved unless it keeps the carved weather, since players may have seasons there.
 

@@ -4,6 +4,7 @@ import ./game
 import ./keys
 import ./ledger
 import ./sound
+import ./speaker { Speaker, WebAudio }
 import ./views/bad_link { BadLink }
 import ./views/brochure { Brochure }
 import ./views/calendar { Calendar }
@@ -12,6 +13,11 @@ import ./views/desk { Desk }
 import ./views/door { Door }
 import ./views/rules { Rules }
 import ./views/workshop { Workshop }
+
+with Speaker = WebAudio {}
+
+// No sound goes around the one function that obeys Mute.
+claim never uses Speaker.play except [sound.play]
 
 type Popup = brochure | workshop | rules
 

@@ -1,15 +1,12 @@
 // A drip for each melt, a knock for a refusal, and a chime on closing day.
-import browser
 import storage
+import ./speaker { Note, Speaker }
 
 // A pentatonic scale, which the drips climb as the days go by.
 const scale = [523.25, 587.33, 659.25, 783.99, 880.0, 1046.5, 1174.66]
 
 live muted = storage.slot("muted", false)
 pub live is_on = not @muted.value
-
-// A browser allows sound only after a click or a key press, so this is made for the first note.
-var audio: AudioContext? = none
 
 pub fn toggle() { @muted.set(@is_on) }
 
@@ -28,16 +25,5 @@ pub fn chime() {
 
 fn play(from: F64, to: F64, seconds: F64, delay: F64 = 0.0) {
   if not @is_on { return }
-  if @audio is none and window.supports("AudioContext") { @audio = AudioContext() }
-  context = @audio else return
-  start = context.current_time + delay
-  (tone, volume) = (OscillatorNode(context), GainNode(context))
-  tone.frequency.set_value_at_time(from, start)
-  tone.frequency.exponential_ramp_to_value_at_time(to, start + 0.06)
-  volume.gain.set_value_at_time(0.12, start)
-  volume.gain.exponential_ramp_to_value_at_time(0.001, start + seconds)
-  tone.connect(volume)
-  volume.connect(context.destination)
-  tone.start(start)
-  tone.stop(start + seconds)
+  Speaker.play(Note { from, to, seconds, delay })
 }

@@ -1,0 +1,33 @@
+// All that the page can do to make a noise. It's a port so that a test can listen.
+import browser
+
+// A note slides from one pitch to another, and then dies away.
+pub data Note { from: F64, to: F64, seconds: F64, delay: F64 }
+
+pub port Speaker {
+  play(note: Note)
+}
+
+pub data WebAudio {}
+
+pub WebAudio is Speaker {
+  fn play(self, note: Note) { start_note(note) }
+}
+
+// A browser allows sound only after a click or a key press, so this is made for the first note.
+var audio: AudioContext? = none
+
+fn start_note(note: Note) {
+  if @audio is none and window.supports("AudioContext") { @audio = AudioContext() }
+  context = @audio else return
+  start = context.current_time + note.delay
+  (tone, volume) = (OscillatorNode(context), GainNode(context))
+  tone.frequency.set_value_at_time(note.from, start)
+  tone.frequency.exponential_ramp_to_value_at_time(note.to, start + 0.06)
+  volume.gain.set_value_at_time(0.12, start)
+  volume.gain.exponential_ramp_to_value_at_time(0.001, start + note.seconds)
+  tone.connect(volume)
+  volume.connect(context.destination)
+  tone.start(start)
+  tone.stop(start + note.seconds)
+}
