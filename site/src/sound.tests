@@ -5,6 +5,7 @@ type Ear {}
 
 Ear is Speaker {
   fn play(self, _note: Note) {}
+  fn hush(self) {}
 }
 
 with test_tabs, Speaker = Ear {}
@@ -30,4 +31,13 @@ test "Mute silences every sound, until Unmute" {
   tab.click("Undo")
   tab.click("Melt the word STRINGS")
   expect heard().first() == 1046.5
+}
+
+test "Mute cuts off a chime that has begun, from this tab or another" {
+  set_time_limit(120s)
+  tab = open_page()
+  close_early(tab)
+  expect Speaker.hush.calls.size == 0
+  if each(true, false) { tab.click("Mute") } else { tab.store(:local, "muted", "true") }
+  expect tab.is_visible("Unmute") and Speaker.hush.calls.size == 1
 }

@@ -6,12 +6,16 @@ pub data Note { from: F64, to: F64, seconds: F64, delay: F64 }
 
 pub port Speaker {
   play(note: Note)
+
+  // Cuts off every note that's ringing or still to come.
+  hush()
 }
 
 pub data WebAudio {}
 
 pub WebAudio is Speaker {
   fn play(self, note: Note) { start_note(note) }
+  fn hush(self) { panic("nothing calls this yet") }
 }
 
 // A browser allows sound only after a click or a key press, so this is made for the first note.
