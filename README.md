@@ -41,6 +41,7 @@ Where the brief is silent, these were decided:
 - A best poem ends where that season did, even if it never closed. Reading it changes no season, and doesn't change which hotel is on show.
 - The address always names the hotel on show. A link whose sentence can't be played opens the last hotel that was chosen or played at, or the first. It says so, with the reason that Carve your own gives, unless it has no words at all.
 - That message goes when it's dismissed, or at a move: a melt that's accepted, Undo, Start over or a choice of hotel. A hint, a refused melt and another tab's move leave it. A reload ends it too, since the address no longer holds the link.
+- Mute silences every sound, even a chime that has begun.
 - Tabs at the same hotel play one season. A tab that was frozen catches up at its first move, in place of making it.
 
 ## What's proved
@@ -69,12 +70,12 @@ These hold for every sentence and forecast, in calls that return. "Reads properl
 - That nothing panics, and that the door's pieces and shade agree with the rules, on random ways through the built-in hotels.
 - That the page saves its ledger and reads it back, with two tabs too, and links. A browser has no lock on its storage, so if two tabs save within a few milliseconds, one change may be lost.
 - All that the page shows. Page tests read back its figures, messages and poems, which word a refusal marks, and some of the canvas's pixels. They look for rays at every shaded letter of a few sentences, at a phone's width and a desktop's.
-- Which notes are played, and that none is while the page is muted. The compiler checks that every note goes through the one function that obeys Mute.
+- Which notes are played, that none is while the page is muted, and that Mute tells the speaker to cut off the rest. The compiler checks that every note goes through the one function that obeys Mute.
 - Reduced motion. The canvas is checked by its pixels, but the poem's animations only by reading the style sheet.
 
 That each built-in hotel's sentence reads properly is checked when the page is built, and again when it opens.
 
-Most of the scenery has only been looked at. The tests of sound stop at the speaker's port, so the browser's own output isn't tested, and nobody has listened to it.
+Most of the scenery has only been looked at. The tests of sound stop at the speaker's port, so the browser's own output and its cutting off were only measured by hand in Chromium. Nobody has listened to them.
 
 ## The code
 

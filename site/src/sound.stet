@@ -10,6 +10,13 @@ pub live is_on = not @muted.value
 
 pub fn toggle() { @muted.set(@is_on) }
 
+// The chime is still ringing for some seconds after it's played.
+task hush {
+  run while not @is_on
+
+  Speaker.hush()
+}
+
 pub fn drip(day: Int) {
   pitch = scale[day % scale.size]
   play(pitch * 0.55, pitch, 0.3)

@@ -15,11 +15,27 @@ pub data WebAudio {}
 
 pub WebAudio is Speaker {
   fn play(self, note: Note) { start_note(note) }
-  fn hush(self) { panic("nothing calls this yet") }
+  fn hush(self) { unplug() }
 }
 
 // A browser allows sound only after a click or a key press, so this is made for the first note.
 var audio: AudioContext? = none
+
+// Every note since the last hush plays through this.
+var outlet: GainNode? = none
+
+fn unplug() {
+  if @outlet is some(outlet) { outlet.disconnect() }
+  @outlet = none
+}
+
+fn outlet_in(context: AudioContext) -> GainNode {
+  if @outlet is some(outlet) { return outlet }
+  made = GainNode(context)
+  made.connect(context.destination)
+  @outlet = made
+  made
+}
 
 fn start_note(note: Note) {
   if @audio is none and window.supports("AudioContext") { @audio = AudioContext() }
@@ -31,7 +47,7 @@ fn start_note(note: Note) {
   volume.gain.set_value_at_time(0.12, start)
   volume.gain.exponential_ramp_to_value_at_time(0.001, start + note.seconds)
   tone.connect(volume)
-  volume.connect(context.destination)
+  volume.connect(outlet_in(context))
   tone.start(start)
   tone.stop(start + note.seconds)
 }
