@@ -80,3 +80,15 @@ test "a record that's set in another tab replaces this one's, and takes its hint
   stay.catch_up(ledger)
   expect stay.season.day() == 1 and stay.record().day() == 3 and stay.notice == :quiet
 }
+
+test "taking the desk's hint every day reaches a built-in hotel's record" {
+  set_time_limit(120s)
+  var stay = Stay(hotels.all()[each(0..hotels.all().size)], Ledger {})
+  loop {
+    stay.ask_for_hint()
+    :hinted(melt, _) = stay.notice else break
+    expect stay.melt(copy melt)
+  }
+
+  expect stay.season.day() == stay.hotel.found.day()
+}
