@@ -64,9 +64,9 @@ These hold for every sentence and forecast, in calls that return. "Reads properl
 
 - That the vocabulary and grammar agree with English, by examples. The word lists were written by hand, and haven't been checked against a dictionary.
 - The reason that follows the place in a refusal, the parts of speech, and the poem's capitals and dates.
-- That no season beats a built-in hotel's record, by trying every sentence that can be reached. That a hint is given away from the record's sentences, and that following the hints reaches the record.
+- That no season beats a built-in hotel's record, by trying every sentence that can be reached. That a hint is given where the record didn't pass, and that following the hints reaches the record.
 - That a built-in hotel's sentence gets that hotel's forecast, even when it's typed, and that no release changes that forecast or shortens the record.
-- That no released word has lost a role or its article, that every released shape of sentence still reads, at any length, and that so do the 29,291 sentences that the built-in hotels can reach in any weather.
+- That no released word has lost a role or its article, and that every released shape of sentence still reads, at any length. So do all 29,291 sentences that the built-in hotels could reach if the sun never shone.
 - That nothing panics, and that the door's pieces and shade agree with the rules, on random ways through the built-in hotels.
 - That the page saves its ledger and reads it back, with two tabs too, and links. A browser has no lock on its storage, so if two tabs save within a few milliseconds, one change may be lost.
 - All that the page shows. Page tests read back its figures, messages and poems, which word a refusal marks, and some of the canvas's pixels. They look for rays at every shaded letter of a few sentences, at a phone's width and a desktop's.

@@ -144,6 +144,9 @@ pub fn Season.or_longer(self, other: Season) -> Season {
 
 // Whether this season showed the other's latest sentence on the same day, by whatever way it came.
 pub fn Season.passes_through(self, other: Season) -> Bool {
+  // The claims about hints rely on this, so it mustn't overlook a day.
+  claim result == any i, line in @lines { i == other.melts.size and line == other.sentence() }
+
   other.day() <= @day() and @lines[other.day() - 1] == other.sentence()
 }
 

@@ -48,7 +48,7 @@ pub fn Stay.new(take hotel: Hotel, ledger: Ledger) -> Stay {
 }
 
 pub fn Stay.record(self) -> Season {
-  claim result.opens_like(@season)
+  claim result == @hotel.record(@best) and result.opens_like(@season)
   claim result.day() >= @best.day() and result.day() >= @season.day()
 
   @hotel.record(@best)

@@ -44,7 +44,7 @@ pub data Marks { pointed: Melt? = none, hinted: Melt? = none, blamed: Size? = no
 
 fn Marks.picks(self, melt: Melt) -> Bool { @pointed == melt or @hinted == melt }
 
-// Each number here goes from 0 to 1. A piece is in the shade at once, though it darkens slowly.
+// A piece is in the shade at once, though it darkens slowly. The last four go from 0 to 1.
 pub data Piece {
   letter: Letter?,
   area: Area,
