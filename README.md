@@ -12,6 +12,8 @@ That season lasted five days. The record is twelve.
 
 Click a letter to melt it, or the drop under a word to melt all of it. From the keyboard, Tab to the sentence and use the arrows and Enter, with H for a hint and U to undo. There are seven hotels, and you can carve a sentence of your own and share it by the page's address. Your sentences, seasons and bests are kept in the browser, and are found under Hotels, where a best of two days or more has its poem to read and copy.
 
+There's also a new hotel every day, The Wayside Inn, which is the same for everyone. "Today's hotel" opens it. Close it on its own date to earn a stamp in the guest book, under Hotels, and come back each day to keep up a streak.
+
 It's written in Stet, whose pages are experimental. It has been tried only in Chromium.
 
     stet run --watch    # serves the page, and needs Node 22.15 or later
@@ -32,9 +34,10 @@ It's written in Stet, whose pages are experimental. It has been tried only in Ch
 Where the brief is silent, these were decided:
 
 - A refused melt costs nothing. The hotel closes on the day when no melt is allowed, and the score is the number of sentences that it displayed. Undo and hints are free too.
-- A side is the first or last half of the words, even where a phone wraps them. A middle word is on both sides. The sun's rays fall on no shaded word, at any width. Each hotel has a week of weather, which repeats.
+- A side is the first or last half of the words, even where a phone wraps them. A middle word is on both sides. The sun's rays fall on no shaded word, at any width, and fade as they near the shade. Each hotel has a week of weather, which repeats.
 - A command, such as SING, is a sentence. The grammar judges form and not sense, so it passes some nonsense, and a few slips, such as SHE IS MERE and SHE DID BE COLD. It refuses English that it doesn't cover, such as DO NOT SING, YOU AND I SING, ALL SNOW MELTS and most questions.
 - A word that comes more than once is named with its number, as in THE (word 4). A fault of grammar is counted in the sentence that would be left.
+- Where only agreement kept the word before the fault from being the verb, the refusal adds that, as for THE STRANGER PLAY THE STRINGS. "Only" means that the grammar would have got past the fault if the verb had agreed, so nothing is added for THE STRANGER SLEEP THE STRINGS.
 - Your own sentence may have up to 44 letters.
 - A hotel's record is the longer of two seasons: the one that a bounded search found, and your best there. On a tie, the search's stays, and of your own, the earlier. Your record is kept in your browser, so a friend's link shows the search's.
 - Whenever today's sentence is the record's sentence for the same day, a hint sees at least as far as the record. Elsewhere it comes from the search alone, and can miss a way to the record.
@@ -43,6 +46,35 @@ Where the brief is silent, these were decided:
 - That message goes when it's dismissed, or at a move: a melt that's accepted, Undo, Start over or a choice of hotel. A hint, a refused melt and another tab's move leave it. A reload ends it too, since the address no longer holds the link.
 - Mute silences every sound, even a chime that has begun.
 - Tabs at the same hotel play one season. A tab that was frozen catches up at its first move, in place of making it.
+
+### The Wayside Inn
+
+These must always hold:
+
+- A date gives everyone the same sentence and weather, whatever they've saved, wherever they are, and in every later release.
+- A stamp is earned only on its own date, and is then never lost or lowered, even if the clock goes back or the record rises.
+- Playing at one hotel never changes another's season or best, and everything that an earlier release saved comes back whole.
+
+The rest:
+
+- Every date from 1 January 2027 on has a hotel. "Today" is the device's local date. The page and the poems' titles give the hotel's date.
+- Its sentence has up to 44 letters, is no built-in hotel's, and doesn't come twice within 365 dates. Its week has cloud and both suns. At least three different sentences can follow day 1, and the search's record is at least 12 days.
+- Each date keeps its own season, best and record. Carving its words, or linking to them, opens The Carver's Inn, with separate saves.
+- An address like `?date=2027-03-01` opens any date from the first through tomorrow. Any other is treated like a bad sentence link, and says whether it's before the first, not yet open, or not a date. A date wins over a sentence, even if it's a bad one, and an empty date is ignored.
+- The guest book shows a month at a time, and opens any date from the first through today. It shows each date's stamp, and any best of two days or more, with its poem.
+- A date is stamped when your melt closes its hotel on that very date. Closing it on another date counts only for your best.
+- The stamp is gold if that season is as long as the record, and you had never used Hint or "Reveal the record" at that hotel, in any tab. A plain stamp can turn gold on its date. A plain stamp is a ringed tick, and a gold one is a solid star.
+- Your streak is the number of stamped dates in a row, ending today, or yesterday if today has no stamp yet. The guest book shows it, and so does closing day, with the stamp or why there's none.
+- Midnight never interrupts a season. "Today's hotel", the guest book and the streak move on without a reload.
+
+Where the ticket is silent, these were decided:
+
+- A hotel that was closed early, by a link to tomorrow, has to be closed again on its date to be stamped. Help that was taken early counts.
+- Pressing H at a closed hotel gives no hint, so it isn't help. Nor is reading your own best poem.
+- The guest book also shows the stamp and best of a date after today, which a link to tomorrow or a clock that went back can leave, but doesn't open it.
+- If the clock has gone back so far that a link wouldn't open the last hotel, the first hotel opens in its place. Its season waits for it.
+- On a device whose date is before 2027, "Today's hotel" says when the first one opens.
+- A poem's title has the hotel's date, but its season still starts on 21 March, as at every hotel. "Next hotel" leads to the first of the seven.
 
 ## What's proved
 
