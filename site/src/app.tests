@@ -32,6 +32,15 @@ test "a refusal shows where the grammar failed, until the next melt" {
   expect tab.count(css(".refusal")) == 0
 }
 
+test "a refusal adds that a verb doesn't agree, when that's why it was read as a noun" {
+  tab = open_page()
+  tab.click("Melt S, letter 1 of SPLAYS")
+  tab.click("Melt S, letter 5 of PLAYS")
+  expect tab.texts(css(".refusal")) == [
+    "The grammar fails at THE (word 4): PLAY needs a verb after it. PLAY, as a verb, doesn’t agree with its subject.",
+  ]
+}
+
 test "on a sunny day, the shaded side won't melt" {
   tab = open_page()
   tab.click("Melt S, letter 1 of SPLAYS")

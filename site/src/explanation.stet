@@ -1,8 +1,8 @@
 // Puts a sentence's fault into words.
 import ./grammar { Reading, Step }
-import ./judge { Fault, is_wrong_article }
+import ./judge { Fault, is_wrong_article, ways_to_read }
 import ./sentence { Word, name_word, spell }
-import ./vocabulary { roles, takes_an }
+import ./vocabulary { Person, roles, takes_an }
 
 pub fn explain(fault: Fault, sentence: [Word]) -> Text {
   require if fault.word_index() is some(at) { at < sentence.size }
@@ -19,9 +19,9 @@ pub fn explain(fault: Fault, sentence: [Word]) -> Text {
 
   match fault {
     :unknown(at) => "{spell(sentence[at])} isn’t a word that the hotel knows."
-    :misplaced(at, readings) => "The grammar fails at {name_word(sentence, at)}: {reason(sentence[..at], readings, sentence[at])}."
+    :misplaced(at, readings) => "The grammar fails at {name_word(sentence, at)}: {reason(sentence[..at], readings, sentence[at])}.{lost_verb(sentence, at)}"
     :unfinished(_) if sentence.is_empty() => "There has to be something over the door."
-    :unfinished(readings) => "The grammar fails at the end: {need(sentence, readings)}."
+    :unfinished(readings) => "The grammar fails at the end: {need(sentence, readings)}.{lost_verb(sentence, sentence.size)}"
   }
 }
 
@@ -47,6 +47,31 @@ fn reason(earlier: [Word], readings: [Reading], word: Word) -> Text {
   }
 
   need(earlier, readings)
+}
+
+// A verb that doesn't agree may pass as a noun, so that the grammar fails only after it. This is
+// the remark to add for a fault at this word, or at the end.
+fn lost_verb(sentence: [Word], at: Size) -> Text {
+  if at == 0 { return "" }
+  before = ways_to_read(sentence[..at - 1])
+  if not as_verb(before, sentence[at - 1]).is_empty() { return "" }
+
+  with_any_subject = before
+    .filter(it => it.subject is not none)
+    .flat_map(it => Person.all.map(person => Reading { ..it, subject: person }))
+  would_get_past = as_verb(with_any_subject, sentence[at - 1]).any(reading => {
+    next = sentence.get(at) else return reading.is_complete()
+    roles(next).any(role => reading.follow(role) is not none)
+  })
+
+  if not would_get_past { return "" }
+  " {name_word(sentence, at - 1)}, as a verb, doesn’t agree with its subject."
+}
+
+fn as_verb(readings: [Reading], word: Word) -> List<Reading> {
+  roles(word)
+    .filter(role => role is :verb(_, _))
+    .flat_map(role => readings.filter_map(it => it.follow(role)))
 }
 
 fn disagreement(reading: Reading) -> Str {

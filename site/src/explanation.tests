@@ -25,8 +25,59 @@ expect why("WE BRING") == "the end: BRING needs an object after it."
 expect why("THE STRANGER") == "the end: STRANGER needs a noun or a verb after it."
 
 test "a refusal says which of two like words the grammar failed at" {
-  expect why("THE STRANGER PLAY THE STRINGS") == "THE (word 4): PLAY needs a verb after it."
+  expect why("THE STRANGER PLAY THE STRINGS")
+    == "THE (word 4): PLAY needs a verb after it. PLAY, as a verb, doesn’t agree with its subject."
 }
+
+test "a refusal adds that the word before the fault would be the verb, if only it agreed" {
+  (text, verb) = each(
+    ("THE STRANGER PLAY", "PLAY"),
+    ("THE OLD STRANGER SMILE SWEETLY", "SMILE"),
+    ("THE STRANGER SOUND HAPPY", "SOUND"),
+    ("SHE SINGS AND PLAY THE STRINGS", "PLAY"),
+    ("WE SING AND PLAYS THE STRINGS", "PLAYS"),
+    ("I SING AND DANCES", "DANCES"),
+    ("THE KING AND THE GIANT DANCES", "DANCES"),
+    ("WE PLAY WHILE THE GIANT PLAY A TUNE", "PLAY (word 6)"),
+  )
+  expect why(text).ends_with(". {verb}, as a verb, doesn’t agree with its subject.")
+}
+
+test "nothing is added where agreement isn't all that's in the way" {
+  text = each(
+    "THE OWLS SINGS",        // OWLS is no verb.
+    "THE PLAY THE STRINGS",  // There's no subject to agree with.
+    "PLAYS THE STRINGS",
+    "THE STRANGER SLEEP THE STRINGS",  // SLEEPS takes no object.
+    "THE STRANGER BRAID",              // BRAIDS needs one.
+    "THE GIANT BEAR SING",
+    "THE STRANGER PLAYS SINGS",  // It's the verb already.
+    "SHE LAY THE TABLE",
+    "THE STRANGER PLAY ZZ",
+  )
+  expect why(text) != "It reads." and not why(text).contains("as a verb")
+}
+
+test "the remark comes exactly when the verb's other form would get past the fault" {
+  start = each("THE GIANT", "THE", "SHE SINGS AND", "WE SING AND", "THE KING AND THE GIANT")
+  stem = each("PLAY", "SLEEP", "BRAID", "LOOK", "SOUND")
+  (used, other) = each((stem, "{stem}S"), ("{stem}S", stem))
+  next = each("", "THE", "HER", "SOFTLY", "HAPPY", "NOT", "SINGS")
+  text = "{start} {used} {next}"
+  is_mended = not is_stuck("{start} {used}")
+    and not gets_past(text, next)
+    and not is_verb_after(start, used)
+    and is_verb_after(start, other)
+    and gets_past("{if other == stem { "WE" } else { "SHE" }} {other} {next}", next)
+  expect why(text).contains("as a verb") == is_mended
+}
+
+fn gets_past(text: Str, last_word: Str) -> Bool {
+  if last_word.is_empty() { find_fault(carved(text)) is none } else { not is_stuck(text) }
+}
+
+// Only a verb can follow NEVER.
+fn is_verb_after(start: Str, word: Str) -> Bool { not is_stuck("{start} NEVER {word}") }
 
 test "the other article is advised exactly when it would get past the word" {
   words =

@@ -24,6 +24,19 @@ pub spec fn readings_of(words: [Word]) -> List<Reading> {
   read_on(readings_of(earlier), earlier.last(), words[words.size - 1])
 }
 
+pub fn ways_to_read(words: [Word]) -> List<Reading> {
+  claim result == readings_of(words)
+
+  var readings: List<Reading> = [Reading {}]
+  for at, word in words {
+    invariant readings == readings_of(words[..at])
+
+    readings = read_on(readings, words[..at].last(), word)
+  }
+
+  readings
+}
+
 pub spec fn reads_properly(sentence: [Word]) -> Bool {
   opaque
   sentence.all(word => is_known(word)) and readings_of(sentence).any(way => way.is_complete())
