@@ -9,6 +9,14 @@ pub fn Area.right(self) -> F64 { @x + @width }
 pub fn Area.bottom(self) -> F64 { @y + @height }
 pub fn Area.center_x(self) -> F64 { @x + @width / 2.0 }
 
+// This forgives the rounding in two edges that were meant to meet.
+pub fn Area.holds(self, other: Area) -> Bool {
+  @x <= other.x
+    and @y <= other.y
+    and other.right() - @right() < 0.01
+    and other.bottom() - @bottom() < 0.01
+}
+
 // The picture, in its own units, and the panel over the door where the sentence goes.
 pub data Stage { width: F64, height: F64, ground: F64, panel: Area }
 

@@ -19,6 +19,10 @@ const rim = 12.0
 // A shadow spills this far into the gap after its last word, so that no ray grazes a letter.
 const shadow_margin = 5.0
 
+// Around a shadow, the rays come back to full strength over this many bands of this width.
+const fringe_bands = 12
+const band_width = 2.5
+
 pub fn draw_sky(pen: Pen, stage: Stage, outlook: Outlook, time: F64) {
   high =
     Color(0x6f8fc4).toward(Color(0x3b94e0), outlook.sun()).toward(Color(0x050b24), outlook.night)
@@ -106,18 +110,29 @@ fn draw_aurora(pen: Pen, stage: Stage, night: F64, time: F64) {
 pub fn draw_sunbeam(pen: Pen, stage: Stage, outlook: Outlook, carving: Carving) {
   pieces = carving.pieces.values()
   warm = pieces.filter(it => it.letter is not none and not it.is_shaded).map(it => it.area)
+  shaded = pieces.filter(it => it.is_shaded).map(it => it.area)
   for (across, strength) in [(sun_inset, outlook.left_sun), (1.0 - sun_inset, outlook.right_sun)] {
     if strength < 0.01 { continue }
-    pen.save()
-    for piece in pieces {
-      if piece.is_shaded {
-        keep_off(pen, stage, shadow_of(piece.area, stage.panel, across < 0.5))
-      }
+    shadows = outermost(shaded.map(area => shadow_of(area, stage.panel, across < 0.5)))
+    for band in 0..=fringe_bands {
+      pen.save()
+      for shadow in shadows { keep_off(pen, stage, shadow, band_width * F64(band)) }
+      if band < fringe_bands { keep_near(pen, shadows, band_width * F64(band + 1)) }
+      brightness = strength * strength * F64(band + 1) / F64(fringe_bands + 1)
+      draw_rays(pen, stage.width * across, stage.panel.y * sun_height, warm, brightness)
+      pen.restore()
     }
-
-    draw_rays(pen, stage.width * across, stage.panel.y * sun_height, warm, strength * strength)
-    pen.restore()
   }
+}
+
+// Most shadows lie inside another, and each that's left is traced many times a frame.
+fn outermost(areas: [Area]) -> List<Area> {
+  var kept = List<Area>()
+  for area in areas.sorted_by(it => -it.width * it.height) {
+    if not kept.any(it => it.holds(area)) { kept.push(area) }
+  }
+
+  kept
 }
 
 // A shaded piece's shadow runs on to the panel's corner, away from the words that are lit. So the
@@ -132,12 +147,24 @@ fn shadow_of(area: Area, panel: Area, is_sun_on_left: Bool) -> Area {
   }
 }
 
-// Nothing more is drawn on this area, until the pen is restored.
-fn keep_off(pen: Pen, stage: Stage, area: Area) {
+// Nothing more is drawn within `reach` of this area, until the pen is restored.
+fn keep_off(pen: Pen, stage: Stage, area: Area, reach: F64) {
   pen.begin_path()
   pen.rect(0, 0, stage.width, stage.height)
-  pen.rect(area.x, area.y, area.width, area.height)
+  trace_around(pen, area, reach)
   pen.clip(:evenodd)
+}
+
+// Nothing more is drawn beyond `reach` of these areas, until the pen is restored.
+fn keep_near(pen: Pen, areas: [Area], reach: F64) {
+  pen.begin_path()
+  for area in areas { trace_around(pen, area, reach) }
+  pen.clip()
+}
+
+fn trace_around(pen: Pen, area: Area, reach: F64) {
+  (width, height) = (area.width + 2.0 * reach, area.height + 2.0 * reach)
+  pen.round_rect(area.x - reach, area.y - reach, width, height, reach)
 }
 
 fn draw_rays(pen: Pen, x: F64, top: F64, targets: [Area], brightness: F64) {

@@ -85,3 +85,18 @@ test "yesterday's rays leave a word as soon as it's in the shade" {
   wait(70ms)
   expect not has_any_ray(tab, first_word)
 }
+
+test "on a phone, the rays fade in from the edge of the shade" {
+  set_time_limit(120s)
+  tab = open_page(address: "/?sentence=four+cold+beasts+feast+there")
+  tab.resize(390, 800)
+  tab.click("Melt C, letter 1 of COLD")
+  wait(3s)
+
+  // This goes down past the end of BEASTS, from the shade of OLD into a ray.
+  (canvas, lit) = (tab.bounding_box(css("canvas")), tab.bounding_box("Melt S, letter 6 of BEASTS"))
+  (x, top) = (lit.x + lit.width + 14.0 - canvas.x, lit.y - 5.0 - canvas.y)
+  reds = List.filled_by(40, i => tab.color_at(css("canvas"), x, top + F64(i)).r)
+  expect reds[0] <= 42 and reds[39] > 80
+  for i in 1..reds.size { expect (reds[i] - reds[i - 1]).abs() <= 15 }
+}
