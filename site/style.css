@@ -47,6 +47,22 @@ main {
 
 .door { position: relative; overflow: hidden; border-radius: 14px }
 .door canvas { position: absolute; width: 100%; height: 100% }
+
+.dateline {
+  position: absolute;
+  bottom: 0;
+  left: 50%;
+  translate: -50%;
+  margin: 0;
+  padding: 2px 14px 1px;
+  border-radius: 10px 10px 0 0;
+  background: var(--night);
+  color: var(--ice);
+  font-size: 1rem;
+  font-style: italic;
+  white-space: nowrap;
+}
+
 .pieces { position: absolute; inset: 0; outline: none }
 
 .pieces button {
@@ -210,6 +226,7 @@ button.ghost:hover { background: var(--edge) }
 .rules .example { margin-top: 10px; font-size: 1.1rem; text-align: center }
 
 @media (760px < width <= 1050px) {
+  .masthead h1 { font-size: 1.15rem }
   .hotel > .closing { margin: 10px 10px 0; padding-inline: 10px }
   .poem { font-size: .9rem }
 }
@@ -221,6 +238,7 @@ button.ghost:hover { background: var(--edge) }
   .masthead h1 { font-size: 1.1rem; line-height: 1.1 }
   .masthead button { padding: 0 10px }
   .hotel { display: block }
+  .dateline { font-size: .85rem }
   .desk { flex-wrap: wrap; margin-top: 8px; padding: 12px }
   .desk [role=status] { flex-basis: 100% }
   .desk .row { flex: 1; gap: 6px }

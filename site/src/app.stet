@@ -30,7 +30,11 @@ view Page() {
     <div class="hotel" class.closed={game.is_closed}>
       <Door/>
       <Desk/>
-      if game.is_closed { <Closing key={ledger.name_of(game.season)}/> } else { <Calendar/> }
+      if game.is_closed {
+        <Closing key={ledger.name_of(game.season, date: game.hotel.date)}/>
+      } else {
+        <Calendar/>
+      }
     </div>
     if @popup == :brochure { <Brochure on.close={@popup = none}/> }
     if @popup == :workshop { <Workshop on.close={@popup = none}/> }
@@ -42,6 +46,9 @@ view Page() {
 view Masthead() {
   <header class="masthead">
     <h1>"The Melting Hotel Sentence"</h1>
+    <button class="ghost" aria-label="Today’s hotel" on.click={game.visit_today()}>
+      <Icon name={icons.calendar_heart}/> <span class="wide-only">"Today’s hotel"</span>
+    </button>
     <Opener opens={:brochure} label="Hotels"><Icon name={icons.hotel}/></Opener>
     <Opener opens={:workshop} label="Carve your own"><Icon name={icons.pickaxe}/></Opener>
     <Opener opens={:rules} label="How to play"><Icon name={icons.book_open}/></Opener>

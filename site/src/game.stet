@@ -1,12 +1,16 @@
 // The game that's being played, and all that the player can do to it.
 import router
 import storage
+import widgets/toasts
+import ./almanac { first_date, in_words }
 import ./hotels { Draft, Hotel }
 import ./ledger { Ledger, name_of }
+import ./links { Link, link_to }
 import ./season { Season }
 import ./sentence { Melt }
 import ./sound
 import ./stay { Stay }
+import ./today
 
 pub live built_in = hotels.all()
 live saved = storage.slot("ledger", Ledger {}, on.outside_change: catch_up())
@@ -14,7 +18,7 @@ live saved = storage.slot("ledger", Ledger {}, on.outside_change: catch_up())
 var stay = Stay(first_hotel(), @saved.value)
 
 // What's wrong with the link that opened the page, until the player has moved on.
-pub var bad_link: Draft? = hotels.objection_to(linked_text())
+pub var bad_link: Draft? = hotels.objection_to(link().sentence)
 
 pub live hotel = @stay.hotel
 pub live season = @stay.season
@@ -23,23 +27,29 @@ pub live holds_record = @stay.holds_record()
 pub live notice = @stay.notice
 pub live is_closed = @season.is_over()
 
-fn linked_text() -> Text { router.query("sentence") else "" }
+fn link() -> Link {
+  Link { date: router.query("date") else "", sentence: router.query("sentence") else "" }
+}
 
 pub fn dismiss_bad_link() { @bad_link = none }
 
 fn first_hotel() -> Hotel {
-  if hotels.for_sentence(linked_text()) is some(linked) { return linked }
-  hotels.for_sentence(@saved.value.last_visited) else @built_in[0]
+  if link().hotel(today.date) is some(linked) { return linked }
+  link_to(@saved.value.last_visited).hotel(today.date) else @built_in[0]
 }
 
 // The address names the hotel, and so is a link to share.
 task keep_address {
   restart on @hotel
 
-  router.replace("?sentence={name_of(@season).lower_ascii()}")
+  if @hotel.date is some(date) {
+    router.replace("?date={date}")
+  } else {
+    router.replace("?sentence={name_of(@season).lower_ascii()}")
+  }
 }
 
-pub fn best_at(place: Hotel) -> Season { @saved.value.best(place.opening()) }
+pub fn best_at(place: Hotel) -> Season { @saved.value.best(place.opening(), date: place.date) }
 
 // The best season under each carved sentence. These aren't Hotels, since each record takes a
 // search.
@@ -86,6 +96,15 @@ pub fn visit(take place: Hotel) {
   finish_move()
 }
 
+pub fn visit_today() {
+  date = today.refresh()
+  if date < first_date {
+    toasts.show("The Wayside Inn opens on {in_words(first_date)}.")
+  } else {
+    visit(hotels.for_date(date))
+  }
+}
+
 pub fn visit_next() {
   here = @built_in.find_where(it => it.name == @hotel.name) else -1
   visit(@built_in[(here + 1) % @built_in.size])
@@ -93,8 +112,8 @@ pub fn visit_next() {
 
 fn finish_move() {
   dismiss_bad_link()
-  played = @season
-  @saved.change(it => it.note(played))
+  (played, date) = (@season, @hotel.date)
+  @saved.change(it => it.note(played, date: date))
 }
 
 // Another tab may have played at this hotel, and a move from the old season would erase its days.

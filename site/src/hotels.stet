@@ -1,4 +1,6 @@
 // The hotels that there are to keep open.
+import time { Date }
+import ./almanac { first_date, in_words, puzzle_on }
 import ./judge { Fault, find_fault, reads_properly }
 import ./search { longest_from }
 import ./season { Season, is_allowed }
@@ -6,8 +8,13 @@ import ./sentence { Melt, Sentence, carved, letter_count, parse }
 import ./weather { Forecast }
 
 // A hotel holds the whole of the season that the search found, and its own sentence and weather are
-// read from that. So a record can't be a bare number, or belong to some other sentence.
-pub data Hotel { name: Text, found: Season }
+// read from that. So a record can't be a bare number, or belong to some other sentence. Only The
+// Wayside Inn has a date.
+pub data Hotel { name: Text, found: Season, date: Date? = none }
+
+pub fn Hotel.title(self) -> Text {
+  if @date is some(date) { wayside_title(date) } else { @name }
+}
 
 pub fn Hotel.opening(self) -> Season {
   claim result.day() == 1 and @found.continues(result)
@@ -50,6 +57,28 @@ pub fn all() -> List<Hotel> {
 
 fn opened(sentence: Sentence, forecast: Forecast) -> Season {
   Season.open(sentence, forecast) catch _ { panic("a hotel's sentence has to read properly") }
+}
+
+const wayside_name = "The Wayside Inn"
+
+pub fn wayside_title(date: Date) -> Text { "{wayside_name}, {in_words(date)}" }
+
+// This takes no search, so it's cheap enough for every date of a month.
+pub fn opening_on(date: Date) -> Season {
+  require date >= first_date
+  claim result.day() == 1 and (result.lines[0], result.forecast) == puzzle_on(date)
+
+  (sentence, forecast) = puzzle_on(date)
+  opened(sentence, forecast)
+}
+
+pub fn for_date(date: Date) -> Hotel {
+  require date >= first_date
+
+  // Nothing but the date decides the sentence and the weather.
+  claim result.date == date and (result.found.lines[0], result.found.forecast) == puzzle_on(date)
+
+  Hotel { name: wayside_name, found: longest_from(opening_on(date)), date }
 }
 
 // More than this would be too small to read over the door.
@@ -102,6 +131,9 @@ pub fn objection_to(text: Str) -> Draft? {
 pub fn for_sentence(text: Str) -> Hotel? {
   claim (result is not none) == (read_draft(text) is :ready(_))
   claim if result is some(hotel) { typed_words(text) == hotel.found.lines[0] }
+
+  // Carving a date's words doesn't open that date's hotel.
+  claim if result is some(hotel) { hotel.date is none }
 
   :ready(opening) = read_draft(text) else return none
   for hotel in take all() {

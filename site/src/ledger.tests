@@ -11,6 +11,15 @@ test "a shorter season is remembered, but doesn't replace the best" {
   expect written(ledger.current(opening()).sentence()) == "SHE SLAYS"
 }
 
+test "two dates and a carved hotel that share a sentence each keep their own season" {
+  dates = [Date.of(2027, 1, 1), Date.of(2028, 1, 21), none]
+  melts: List<Melt> = [:letter(1, 0), :letter(1, 1), :letter(0, 0)]
+  var ledger = Ledger {}
+  for i, date in dates { ledger.note(opening().after(melts[..=i]), date: date) }
+  expect dates.map(date => ledger.current(opening(), date: date).day()) == [2, 3, 4]
+  expect dates.map(date => ledger.best(opening(), date: date).day()) == [2, 3, 4]
+}
+
 test "a forged best counts only as far as it's real, and a real one replaces it" {
   var ledger = Ledger {}
   ledger.entries["SHE SPLAYS"] = Entry { best: List.filled(50, Melt.letter(0, 0)) }

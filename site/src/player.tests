@@ -1,5 +1,8 @@
 // Steps that the page's tests share.
-import test_tabs { BrowserTab, css, open_tab }
+import clock { FakeClock }
+import test_tabs { BrowserTab, css, open_blank_tab, open_tab, wait }
+import time { Date }
+import ./hotels
 import ./season { Season }
 import ./sentence { Melt, Word }
 
@@ -35,4 +38,34 @@ pub fn play(tab: BrowserTab, season: Season) {
 pub fn visit(tab: BrowserTab, hotel: Str) {
   tab.click("Hotels")
   tab.click(css(".brochure b", text: hotel))
+}
+
+// A page's clock starts on this date, at 09:00 UTC.
+pub const first_of_march = Date { year: 2027, month: 3, day: 1 }
+
+pub fn march(day: Int) -> Season { hotels.for_date(first_of_march.with_day(day)).found }
+
+pub fn clock_at(moment: Str) -> FakeClock {
+  FakeClock { ms: (time.parse(moment) else panic("it's a timestamp")).ms() }
+}
+
+pub fn open_page_in(zone: Str, address: Str = "/") -> BrowserTab {
+  tab = open_blank_tab(browser: zone)
+  tab.set_time_zone(zone)
+  tab.visit(address)
+  tab.set_frame_rate(2)
+  tab
+}
+
+// A hidden tab has no frames to draw, so hours can pass quickly.
+pub fn look_away(tab: BrowserTab, time: Duration) {
+  tab.hide()
+  wait(time)
+  tab.show()
+}
+
+pub fn carve(tab: BrowserTab, text: Str) {
+  tab.click("Carve your own")
+  tab.type("Your sentence", text)
+  tab.click("Open the hotel")
 }

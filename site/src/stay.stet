@@ -40,10 +40,11 @@ spec fn bears_out(longer: Season, today: Season, melt: Melt, last_day: Int) -> B
 
 // Each hotel is found as it was left.
 pub fn Stay.new(take hotel: Hotel, ledger: Ledger) -> Stay {
-  claim result.hotel == hotel and result.season == ledger.current(hotel.opening())
-  claim result.best == ledger.best(hotel.opening())
+  claim result.hotel == hotel and result.season == ledger.current(hotel.opening(), date: hotel.date)
+  claim result.best == ledger.best(hotel.opening(), date: hotel.date)
 
-  (season, best) = (ledger.current(hotel.opening()), ledger.best(hotel.opening()))
+  season = ledger.current(hotel.opening(), date: hotel.date)
+  best = ledger.best(hotel.opening(), date: hotel.date)
   Stay { hotel, season, best, notice: :quiet }
 }
 
@@ -62,8 +63,8 @@ pub fn Stay.holds_record(self) -> Bool {
 }
 
 pub fn Stay.catch_up(edit self, ledger: Ledger) {
-  claim @hotel == old @hotel and @season == ledger.current(@hotel.opening())
-  claim @best == ledger.best(@hotel.opening())
+  claim @hotel == old @hotel and @season == ledger.current(@hotel.opening(), date: @hotel.date)
+  claim @best == ledger.best(@hotel.opening(), date: @hotel.date)
 
   // What's played at another hotel doesn't interrupt the desk.
   claim if @season == old @season and @record() == old @record() { @notice == old @notice }

@@ -37,9 +37,10 @@ fn carved_hotel(opening: Sentence) -> Hotel {
 
 view Listing(name: Str, best: Season, children: view(), on.choose) {
   opening = best.lines[0]
+  is_on_show = game.hotel.date is none and opening == game.season.lines[0]
 
   <li>
-    <button class="plain" aria-current={opening == game.season.lines[0]} on.click={on.choose()}>
+    <button class="plain" aria-current={is_on_show} on.click={on.choose()}>
       <span><b>{name}</b><i>{in_sentence_case(opening)}</i></span>
       children()
     </button>

@@ -23,8 +23,8 @@ pub view Closing() {
       view label(choice) { {choice.label} }
     </tabs.Tabs>
     <tabs.Panel id="poems">
-      <Recital key={@author} title={game.hotel.name} season={@shown}/>
+      <Recital key={@author} title={game.hotel.title()} season={@shown}/>
     </tabs.Panel>
-    <footer class="row"><CopyButton title={game.hotel.name} season={@shown}/></footer>
+    <footer class="row"><CopyButton title={game.hotel.title()} season={@shown}/></footer>
   </section>
 }

@@ -1,6 +1,7 @@
 // The canvas, and over it an unseen button for each piece of ice.
 import browser
 import widgets/list_keys
+import ../almanac { in_words }
 import ../game
 import ../scene/carving { Carving, Goal, Marks, goals_for }
 import ../scene/layout
@@ -75,6 +76,9 @@ pub view Door() {
       aria-label="Over the door: {sentence.written(game.season.sentence())}"
       on.mount={await animate(element)}
     ></canvas>
+    if game.hotel.date is some(date) {
+      <h2 class="dateline"><span class="sr-only">"{game.hotel.name}, "</span>{in_words(date)}</h2>
+    }
     if not game.is_closed { <Pieces/> }
   </div>
 }

@@ -1,0 +1,45 @@
+// What an address asks for, and whether it can have it.
+import time { Date }
+import ./almanac { first_date }
+import ./hotels { Hotel }
+
+// What became of a date that an address named.
+pub type Booking = not_a_date | before_the_first | not_yet(Date) | open(Date)
+
+// Tomorrow's hotel is open too, since a friend may live further east.
+pub fn read_date(text: Str, today: Date) -> Booking {
+  spec named = Date.parse(text)
+  claim match result {
+    :not_a_date => named is none
+    :before_the_first => named is some(date) and date.year < 2027
+    :not_yet(date) => named == date and date.year >= 2027 and time.days_between(today, date) > 1
+    :open(date) => named == date and date.year >= 2027 and time.days_between(today, date) <= 1
+  }
+
+  date = Date.parse(text) else return :not_a_date
+  if date < first_date { return :before_the_first }
+  if time.days_between(today, date) > 1 { :not_yet(date) } else { :open(date) }
+}
+
+// A part that the address hasn't got is empty.
+pub data Link { date: Text, sentence: Text }
+
+pub fn Link.hotel(self, today: Date) -> Hotel? {
+  // A date wins over a sentence, even if it opens nothing.
+  claim if @date.is_empty() {
+    (result is not none) == (hotels.read_draft(@sentence) is :ready(_))
+  } else {
+    (result is not none) == (read_date(@date, today) is :open(_))
+  }
+
+  claim if result is some(hotel) { hotel.date == Date.parse(@date) }
+
+  if @date.is_empty() { return hotels.for_sentence(@sentence) }
+  :open(date) = read_date(@date, today) else return none
+  hotels.for_date(date)
+}
+
+// The ledger names a hotel by its date or by its sentence, and no text is both.
+pub fn link_to(name: Str) -> Link {
+  Link { date: if Date.parse(name) is none { "" } else { name }, sentence: name }
+}
