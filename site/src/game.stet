@@ -3,9 +3,9 @@ import router
 import storage
 import widgets/toasts
 import ./almanac { first_date, in_words }
-import ./hotels { Draft, Hotel }
+import ./hotels { Hotel }
 import ./ledger { Ledger, name_of }
-import ./links { Link, link_to }
+import ./links { Link, Objection, link_to }
 import ./season { Season }
 import ./sentence { Melt }
 import ./sound
@@ -18,7 +18,7 @@ live saved = storage.slot("ledger", Ledger {}, on.outside_change: catch_up())
 var stay = Stay(first_hotel(), @saved.value)
 
 // What's wrong with the link that opened the page, until the player has moved on.
-pub var bad_link: Draft? = hotels.objection_to(link().sentence)
+pub var bad_link: Objection? = link().objection(today.date)
 
 pub live hotel = @stay.hotel
 pub live season = @stay.season

@@ -1,7 +1,7 @@
 // What an address asks for, and whether it can have it.
 import time { Date }
 import ./almanac { first_date }
-import ./hotels { Hotel }
+import ./hotels { Draft, Hotel }
 
 // What became of a date that an address named.
 pub type Booking = not_a_date | before_the_first | not_yet(Date) | open(Date)
@@ -37,6 +37,23 @@ pub fn Link.hotel(self, today: Date) -> Hotel? {
   if @date.is_empty() { return hotels.for_sentence(@sentence) }
   :open(date) = read_date(@date, today) else return none
   hotels.for_date(date)
+}
+
+pub type Objection = to_date(Booking) | to_sentence(Draft)
+
+// Why the link opens no hotel, unless it asks for none.
+pub fn Link.objection(self, today: Date) -> Objection? {
+  spec booking = read_date(@date, today)
+  claim match result {
+    some(:to_date(reason)) => not @date.is_empty() and reason == booking and booking is not :open(_)
+    some(:to_sentence(draft)) => @date.is_empty() and hotels.objection_to(@sentence) == draft
+    none if @date.is_empty() => hotels.objection_to(@sentence) is none
+    none => booking is :open(_)
+  }
+
+  if @date.is_empty() { return :to_sentence(try hotels.objection_to(@sentence)) }
+  verdict = read_date(@date, today)
+  if verdict is :open(_) { none } else { :to_date(verdict) }
 }
 
 // The ledger names a hotel by its date or by its sentence, and no text is both.

@@ -1,18 +1,37 @@
 // Says why the page didn't open the hotel that its link named.
 import icons { Icon }
+import ../almanac { first_date, in_words }
 import ../game
+import ../links { Booking }
 import ./workshop { Verdict }
 
 pub view BadLink() {
-  draft = game.bad_link else return
+  objection = game.bad_link else return
 
   <div class="bad-link" role="alert">
     <div>
-      <p><b>"That link’s sentence can’t be played."</b></p>
-      <Verdict draft={draft}/>
+      match objection {
+        :to_sentence(draft) => {
+          <p><b>"That link’s sentence can’t be played."</b></p>
+          <Verdict draft={draft}/>
+        }
+        :to_date(booking) => {
+          <p><b>"That link’s hotel isn’t open."</b></p>
+          <p class="note refusal">{why_shut(booking)}</p>
+        }
+      }
     </div>
     <button class="ghost icon" aria-label="Dismiss" on.click={game.dismiss_bad_link()}>
       <Icon name={icons.x}/>
     </button>
   </div>
+}
+
+fn why_shut(booking: Booking) -> Text {
+  match booking {
+    :not_a_date => "That’s not a date. A date is written like 2027-03-01."
+    :before_the_first => "That date is before the first hotel, which is {in_words(first_date)}’s."
+    :not_yet(date) => "The hotel for {in_words(date)} is not yet open."
+    :open(_) => panic("an open hotel isn't objected to")
+  }
 }

@@ -1,5 +1,5 @@
 import test_tabs { BrowserTab, css, wait }
-import ../player { open_page, over_the_door, visit }
+import ../player { open_page, open_page_in, over_the_door, visit }
 
 with test_tabs
 
@@ -75,4 +75,65 @@ test "the longest unknown word fits a phone" {
   tab = open_page(address: "/?sentence={"w".repeat(44)}")
   tab.resize(320, 700)
   expect message(tab).first() == heading and not tab.overflows_horizontally(css("html"))
+}
+
+const shut = "That link’s hotel isn’t open."
+const not_a_date = "That’s not a date. A date is written like 2027-03-01."
+
+test "a date that isn't open leaves the first hotel on show, and says why" {
+  set_time_limit(180s)
+  tab = open_page_in("Europe/London")
+  for (query, reason) in [
+    ("2027-03-03", "The hotel for 3 March 2027 is not yet open."),
+    ("9999-12-31", "The hotel for 31 December 9999 is not yet open."),
+    ("2026-12-31", "That date is before the first hotel, which is 1 January 2027’s."),
+    ("2027-02-29", not_a_date),
+    ("soon", not_a_date),
+    ("2027-3-1", not_a_date),
+    ("soon&sentence=she+splays", not_a_date),
+  ] {
+    tab.visit("/?date={query}")
+    expect message(tab) == [shut, reason]
+    expect over_the_door(tab) == "THE STRANGER SPLAYS THE STRINGS"
+  }
+}
+
+test "any date from the first through tomorrow opens, and wins over a sentence" {
+  set_time_limit(180s)
+  tab = open_page_in("Europe/London")
+  for (query, date) in [
+    ("2027-03-02", "2 March 2027"),
+    ("2027-01-01&sentence=she+splays", "1 January 2027"),
+    ("2027-02-28&sentence=zz", "28 February 2027"),
+  ] {
+    tab.visit("/?date={query}")
+    expect message(tab).is_empty() and tab.texts(css(".dateline")) == ["The Wayside Inn, {date}"]
+    expect tab.address() == "/?date={query.cut('&').0}"
+  }
+
+  tab.visit("/?date=&sentence=she+splays")
+  expect message(tab).is_empty() and over_the_door(tab) == "SHE SPLAYS"
+  tab.visit("/?date=&sentence=zz")
+  expect message(tab).first() == heading
+}
+
+test "Honolulu is a day behind, and a bad link there opens the last date that was chosen" {
+  set_time_limit(120s)
+  tab = open_page_in("Pacific/Honolulu")
+  tab.click("Today’s hotel")
+  expect tab.address() == "/?date=2027-02-28"
+  tab.visit("/?date=2027-03-01")
+  expect message(tab).is_empty() and tab.address() == "/?date=2027-03-01"
+  tab.visit("/?date=2027-03-02")
+  expect message(tab) == [shut, "The hotel for 2 March 2027 is not yet open."]
+  expect tab.address() == "/?date=2027-02-28"
+  tab.click("Today’s hotel")
+  expect message(tab).is_empty()
+}
+
+test "after the clock goes back, a last hotel that isn't open gives way to the first" {
+  tab = open_page()
+  tab.store(:local, "ledger", `{"last_visited":"2027-03-05"}`)
+  tab.visit("/")
+  expect message(tab).is_empty() and over_the_door(tab) == "THE STRANGER SPLAYS THE STRINGS"
 }
