@@ -186,6 +186,20 @@ main {
   from { opacity: 0; translate: 0 -8px }
 }
 
+/* Stamps. A plain one is an outline, and a gold one is a star on a solid disc. */
+
+.stamp { display: inline-grid; flex: none; place-items: center; width: 1em; height: 1em; border-radius: 50%; rotate: -12deg }
+.plain-stamp svg { width: 100%; height: 100% }
+.gold-stamp { background: var(--sun); color: #5c3b00 }
+.gold-stamp svg { width: 70%; height: 70%; fill: currentColor }
+.streak { margin: 0; font-size: .8rem; text-align: center }
+.streak strong { display: block; font: 1.9rem/1 var(--font-heading) }
+
+.award { display: flex; align-items: center; gap: 12px; padding: 8px 0 10px; border-bottom: 1px dashed #c9c0a8 }
+.award .stamp { font-size: 42px }
+.award .plain-stamp { color: #0b76b8 }
+.verdict { flex: 1; margin: 0; font-size: .85rem; line-height: 1.3; text-align: left }
+
 /* Dialogs */
 
 .leaflet { width: min(42rem, 100vw - 20px); max-width: none; background: var(--panel) }

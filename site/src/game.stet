@@ -3,6 +3,7 @@ import router
 import storage
 import widgets/toasts
 import ./almanac { first_date, in_words }
+import ./guest_book { GuestBook }
 import ./hotels { Hotel }
 import ./ledger { Ledger, name_of }
 import ./links { Link, Objection, link_to }
@@ -14,6 +15,11 @@ import ./today
 
 pub live built_in = hotels.all()
 live saved = storage.slot("ledger", Ledger {}, on.outside_change: catch_up())
+
+// This has its own slot, since a tab that's still on an earlier release would drop it from the
+// ledger.
+live saved_book = storage.slot("guest_book", GuestBook())
+pub live book = @saved_book.value
 
 var stay = Stay(first_hotel(), @saved.value)
 
@@ -71,12 +77,26 @@ pub fn melt(choice: Melt) {
     return
   }
 
+  if @is_closed and @hotel.date is not none {
+    (closed, now) = (@stay, today.refresh())
+    @saved_book.change(it => it.note_melt(closed, now))
+  }
+
   finish_move()
   sound.drip(@season.day())
   if @is_closed { sound.chime() }
 }
 
-pub fn ask_for_hint() { @stay.ask_for_hint() }
+pub fn ask_for_hint() {
+  @stay.ask_for_hint()
+  if @notice is :hinted(_, _) { note_help() }
+}
+
+// The player has been shown a hint or the record, so this hotel's stamp can no longer turn gold.
+pub fn note_help() {
+  date = @hotel.date else return
+  @saved_book.change(it => it.note_help(date))
+}
 
 pub fn undo() {
   if @season.day() > 1 { go_back_to(@season.day() - 1) }
@@ -91,7 +111,7 @@ fn go_back_to(day: Int) {
 }
 
 pub fn visit(take place: Hotel) {
-  @saved.read_again()
+  read_again()
   @stay = Stay(place, @saved.value)
   finish_move()
 }
@@ -122,6 +142,11 @@ fn catch_up() { @stay.catch_up(@saved.value) }
 // A tab that was frozen hears of nothing, so each move checks that it's made on today's sentence.
 fn was_behind() -> Bool {
   shown = copy @season
-  @saved.read_again()
+  read_again()
   @season != shown
+}
+
+pub fn read_again() {
+  @saved.read_again()
+  @saved_book.read_again()
 }

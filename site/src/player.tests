@@ -1,9 +1,11 @@
 // Steps that the page's tests share.
 import clock { FakeClock }
+import json
 import test_tabs { BrowserTab, css, open_blank_tab, open_tab, wait }
 import time { Date }
 import ./hotels
-import ./season { Season }
+import ./ledger { Ledger }
+import ./season { Season, allowed_melts }
 import ./sentence { Melt, Word }
 
 pub fn open_page(address: Str = "/", browser: Str = "tab") -> BrowserTab {
@@ -68,4 +70,26 @@ pub fn carve(tab: BrowserTab, text: Str) {
   tab.click("Carve your own")
   tab.type("Your sentence", text)
   tab.click("Open the hotel")
+}
+
+// Takes a whole word wherever it can, and so closes the hotel soon.
+pub fn hasty(record: Season) -> Season {
+  var season = record.back_to(1)
+  loop {
+    choices = allowed_melts(season.sentence(), season.weather())
+    season = season.after([choices.first_where(it => it is :word(_)) else choices.first() else break])
+  }
+
+  expect season.day() < record.day()
+  season
+}
+
+// Plays just the last melt of a date's season, and puts the others in the ledger as another tab
+// would. Each click takes about half a second.
+pub fn finish(tab: BrowserTab, date: Date, season: Season) {
+  var ledger = json.decode<Ledger>(tab.stored(:local, "ledger") else "\{}")
+  last = season.melts.size - 1
+  ledger.note(season.back_to(last + 1), date: date)
+  tab.store(:local, "ledger", json.encode(ledger))
+  click_piece(tab, season.lines[last], season.melts[last])
 }

@@ -2,6 +2,7 @@
 import widgets/tabs
 import ../game
 import ./recital { CopyButton, Recital }
+import ./stamp { Award }
 
 table Author | label: Str {
   player     | "Your poem"
@@ -12,13 +13,19 @@ pub view Closing() {
   var author = Author.player
   live shown = if @author == :player { game.season } else { game.record }
 
+  fn choose(choice: Author) {
+    if choice == :record { game.note_help() }
+    @author = choice
+  }
+
   <section class="closing paper light" aria-label="Closing day">
+    if game.hotel.date is some(date) { <Award date={date}/> }
     <tabs.Tabs
       id="poems"
       aria-label="Poems"
       items={Author.all}
       selected={@author}
-      on.select={@author = value}
+      on.select={choose(value)}
     >
       view label(choice) { {choice.label} }
     </tabs.Tabs>
