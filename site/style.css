@@ -188,9 +188,9 @@ main {
 
 /* Stamps. A plain one is an outline, and a gold one is a star on a solid disc. */
 
-.stamp { display: inline-grid; flex: none; place-items: center; width: 1em; height: 1em; border-radius: 50%; rotate: -12deg }
+.stamp { display: inline-grid; flex: none; place-items: center; width: 1em; height: 1em; border-radius: 50% }
 .plain-stamp svg { width: 100%; height: 100% }
-.gold-stamp { background: var(--sun); color: #5c3b00 }
+.gold-stamp { background: var(--sun); color: #5c3b00; rotate: -12deg }
 .gold-stamp svg { width: 70%; height: 70%; fill: currentColor }
 .streak { margin: 0; font-size: .8rem; text-align: center }
 .streak strong { display: block; font: 1.9rem/1 var(--font-heading) }
@@ -229,6 +229,42 @@ button.ghost:hover { background: var(--edge) }
 .score { display: flex; align-items: center; gap: 6px; color: var(--faint); white-space: nowrap }
 .score.matched { color: var(--sun) }
 
+/* This dialog hangs from the top, so that its tabs and arrows stay put as its height changes. */
+.leaflet:has(.brochure, .guest-book) { margin-top: 20px }
+
+.guest-book > header { display: flex; align-items: center; margin: 8px 0 }
+.guest-book > header h3 { width: 9.5rem; margin: 0; color: var(--ice); font: 1.2rem var(--font-heading); text-align: center }
+.guest-book > header .streak { margin-left: auto; color: var(--faint) }
+.guest-book .streak strong { color: var(--sun) }
+.guest-book [aria-disabled=true] { opacity: .35; cursor: default }
+.weekdays { color: var(--faint); font-size: .75rem; text-align: center }
+
+.weekdays, .guest-book > ol {
+  display: grid;
+  grid-template-columns: repeat(7, minmax(0, 1fr));
+  gap: 3px;
+  margin: 0 0 3px;
+  padding: 0;
+  list-style: none;
+}
+
+.guest-book > ol > li { display: flex; flex-direction: column; margin: 0; border-radius: 8px; background: var(--night) }
+.guest-book .on-show { box-shadow: inset 0 0 0 2px var(--ice) }
+
+.guest-book li > button { min-width: 0; height: auto; padding: 2px 0; border-radius: 8px; white-space: normal }
+.guest-book li > .ghost { gap: 3px; min-height: 26px; color: var(--ice); font-size: .75rem; line-height: 1 }
+.guest-book li > .ghost svg { width: 13px; height: 13px }
+.guest-book li > .plain { display: flex; flex: 1; flex-flow: wrap; place-content: start center; align-items: center; gap: 0 4px; min-height: 48px }
+.guest-book li > .plain:enabled:hover { background: var(--edge) }
+.guest-book li > :disabled { color: #6c82a6; opacity: 1 }
+.guest-book .plain b { min-width: 24px; border-radius: 12px; font-weight: 500; line-height: 24px; text-align: center }
+.guest-book [aria-current=true] b { background: var(--ice); color: var(--night) }
+.guest-book .plain small { width: 100%; color: var(--faint); font-size: .75rem; text-align: center }
+.guest-book .stamp { font-size: 20px }
+.guest-book .plain-stamp { color: var(--ice) }
+.legend { display: flex; flex-wrap: wrap; gap: 4px 16px; margin: 10px 0 0; color: var(--faint); font-size: .8rem }
+.legend > span { display: flex; align-items: center; gap: 6px }
+
 .leaflet input { width: 100%; height: auto; padding: 10px 14px; background: var(--night); font: 1.3rem var(--font-heading) }
 .workshop { max-width: none }
 .workshop [role=status] { min-height: 4rem; overflow-wrap: anywhere }
@@ -263,6 +299,11 @@ button.ghost:hover { background: var(--edge) }
   .calendar ol { display: grid; grid-template-columns: repeat(7, 1fr) }
   .hotel > .closing { margin: 8px 0 0 }
   .paper { padding-inline: 12px }
+  .guest-book { margin-inline: -10px }
+  .guest-book li > .plain { flex-flow: column; justify-content: start }
+  .guest-book li > .ghost { min-height: 34px }
+  .guest-book li > .ghost svg { display: none }
+  .guest-book .plain small { margin-top: 2px; font-size: .7rem; line-height: 1 }
 }
 
 @media (prefers-reduced-motion: reduce) {

@@ -1,6 +1,7 @@
 // The game that's being played, and all that the player can do to it.
 import router
 import storage
+import time { Date }
 import widgets/toasts
 import ./almanac { first_date, in_words }
 import ./guest_book { GuestBook }
@@ -56,6 +57,13 @@ task keep_address {
 }
 
 pub fn best_at(place: Hotel) -> Season { @saved.value.best(place.opening(), date: place.date) }
+
+pub fn best_on(date: Date) -> Season { @saved.value.best(hotels.opening_on(date), date: date) }
+
+// The latest date whose hotel has been visited, or else the first.
+pub fn latest_date() -> Date {
+  @saved.value.entries.keys().filter_map(name => Date.parse(name)).max() else first_date
+}
 
 // The best season under each carved sentence. These aren't Hotels, since each record takes a
 // search.

@@ -1,5 +1,6 @@
 // The list of hotels to choose from.
 import icons { Icon }
+import widgets/tabs
 import ../game
 import ../hotels { Hotel }
 import ../poem { in_sentence_case }
@@ -7,28 +8,48 @@ import ../season { Season }
 import ../sentence { Sentence, written }
 import ./keepsake { Keepsake }
 import ./leaflet { Leaflet }
+import ./months { Months }
+
+table Part | label: Str {
+  list | "All hotels"
+  guest_book | "Guest book"
+}
 
 pub view Brochure(on.close) {
+  var part = Part.list
+
   fn choose(take hotel: Hotel) {
     game.visit(hotel)
     on.close()
   }
 
   <Leaflet title="Choose a hotel" on.close={on.close()}>
-    <ul class="brochure">
-      for hotel in game.built_in key hotel.name {
-        best = game.best_at(hotel)
-        <Listing name={hotel.name} best={best} on.choose={choose(hotel)}>
-          <Score best={best.day()} record={hotel.record(best).day()}/>
-        </Listing>
+    <tabs.Tabs id="hotels" aria-label="Hotels to choose from" items={Part.all} selected={@part} on.select={@part = value}>
+      view label(choice) { {choice.label} }
+    </tabs.Tabs>
+    <tabs.Panel id="hotels">
+      match @part {
+        :list => <Listings on.choose={choose(value)}/>
+        :guest_book => <Months on.choose={choose(hotels.for_date(value))}/>
       }
-      for i, best in game.carved_bests() key i {
-        <Listing name={hotels.own_name} best={best} on.choose={choose(carved_hotel(best.lines[0]))}>
-          if best.day() > 1 { <span class="score">"Best: {best.day()} days"</span> }
-        </Listing>
-      }
-    </ul>
+    </tabs.Panel>
   </Leaflet>
+}
+
+view Listings(on.choose: Hotel) {
+  <ul class="brochure">
+    for hotel in game.built_in key hotel.name {
+      best = game.best_at(hotel)
+      <Listing name={hotel.name} best={best} on.choose={on.choose(hotel)}>
+        <Score best={best.day()} record={hotel.record(best).day()}/>
+      </Listing>
+    }
+    for i, best in game.carved_bests() key i {
+      <Listing name={hotels.own_name} best={best} on.choose={on.choose(carved_hotel(best.lines[0]))}>
+        if best.day() > 1 { <span class="score">"Best: {best.day()} days"</span> }
+      </Listing>
+    }
+  </ul>
 }
 
 fn carved_hotel(opening: Sentence) -> Hotel {

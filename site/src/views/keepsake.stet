@@ -4,10 +4,10 @@ import ../season { Season }
 import ./leaflet { Leaflet }
 import ./recital { CopyButton, Recital }
 
-pub view Keepsake(name: Str, best: Season) {
+pub view Keepsake(name: Str, best: Season, ...button) {
   var is_open = false
 
-  <button class="ghost" on.click={@is_open = true}>
+  <button class="ghost" on.click={@is_open = true} ...>
     <Icon name={icons.scroll_text}/>"Best poem"
   </button>
   if @is_open {
