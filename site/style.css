@@ -273,6 +273,7 @@ button.ghost:hover { background: var(--edge) }
 .rules h3 { margin: 14px 0 2px; color: var(--sun) }
 .rules :is(p, ul) { margin: 4px 0 }
 .rules samp { color: var(--ice); font: italic 1.1em var(--font-heading) }
+.rules .stamp { font-size: 1.15em; vertical-align: -.2em }
 .rules .example { margin-top: 10px; font-size: 1.1rem; text-align: center }
 
 @media (760px < width <= 1050px) {

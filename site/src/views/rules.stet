@@ -3,6 +3,7 @@ import widgets/shortcuts
 import ../keys
 import ../vocabulary
 import ./leaflet { Leaflet }
+import ./stamp { StampMark }
 
 pub view Rules(on.close) {
   <Leaflet title="How to play" on.close={on.close()}>
@@ -49,6 +50,33 @@ pub view Rules(on.close) {
       <p>
         "Every record is a real season, which you can read on closing day. A refused melt costs "
         "nothing, and you can undo as often as you like."
+      </p>
+      <h3>"Today’s hotel"</h3>
+      <p>
+        "Every date from 1 January 2027 has its own hotel, The Wayside Inn, which is the same for "
+        "everyone. " <b>"Today’s hotel"</b> " opens the one for your device’s date, and midnight "
+        "never interrupts a season. Send the page’s address to a friend, who can open any date "
+        "through their tomorrow. Carving its words opens a different hotel, with its own saves."
+      </p>
+      <h3>"Stamps and your streak"</h3>
+      <ul>
+        <li>
+          <StampMark stamp={:plain}/>
+          " Close a hotel on its own date to earn a stamp, which you keep for good. On any other "
+          "date, the season counts only for your best."
+        </li>
+        <li>
+          <StampMark stamp={:gold}/>
+          " The stamp is gold if that season is as long as the record, and you have never used Hint "
+          "or Reveal the record at that hotel. A plain stamp can turn gold until its date is over."
+        </li>
+      </ul>
+      <p>
+        "Your streak is the number of stamped dates in a row, ending today, or yesterday if today "
+        "has no stamp yet. The "
+        <b>"guest book"</b>
+        ", under Hotels, shows your streak, stamps and "
+        "best poems, and opens any date through today."
       </p>
       <div class="wide-only">
         <h3>"Keys"</h3>

@@ -12,3 +12,11 @@ test "every example in the rules reads properly" {
   expect examples.size == 11
   for example in examples { expect find_fault(carved(example)) is none }
 }
+
+test "the rules explain the daily hotel" {
+  tab = open_page()
+  tab.click("How to play")
+  for topic in ["The Wayside Inn", "on its own date", "is gold if", "Your streak", "guest book"] {
+    expect tab.has_text(css(".rules"), topic)
+  }
+}
