@@ -18,6 +18,14 @@ pub fn name_of(season: Season, date: Date? = none) -> Text {
   if date is some(day) { "{day}" } else { written(season.lines[0]) }
 }
 
+proof fn names_tell_hotels_apart(one: Season, one_date: Date?, other: Season, other_date: Date?) {
+  claim if name_of(one, date: one_date) == name_of(other, date: other_date) {
+    one_date == other_date and (one_date is not none or one.lines[0] == other.lines[0])
+  }
+
+  text_tells_sentences_apart(one.lines[0], other.lines[0])
+}
+
 fn Ledger.entry(self, opening: Season, date: Date?) -> Entry {
   @entries.get(name_of(opening, date: date)) else Entry {}
 }
@@ -52,7 +60,7 @@ pub fn Ledger.note(edit self, season: Season, date: Date? = none) {
         and @best(other, date: other_date) == (old self).best(other, date: other_date)
     }
   } by {
-    text_tells_sentences_apart(other.lines[0], season.lines[0])
+    names_tell_hotels_apart(other, other_date, season, date)
   }
 
   earlier = @best(season.back_to(1), date: date)

@@ -77,7 +77,8 @@ pub fn hasty(record: Season) -> Season {
   var season = record.back_to(1)
   loop {
     choices = allowed_melts(season.sentence(), season.weather())
-    season = season.after([choices.first_where(it => it is :word(_)) else choices.first() else break])
+    season =
+      season.after([choices.first_where(it => it is :word(_)) else choices.first() else break])
   }
 
   expect season.day() < record.day()

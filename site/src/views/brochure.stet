@@ -10,8 +10,8 @@ import ./keepsake { Keepsake }
 import ./leaflet { Leaflet }
 import ./months { Months }
 
-table Part | label: Str {
-  list | "All hotels"
+table Part   | label: Str {
+  list       | "All hotels"
   guest_book | "Guest book"
 }
 
@@ -24,7 +24,13 @@ pub view Brochure(on.close) {
   }
 
   <Leaflet title="Choose a hotel" on.close={on.close()}>
-    <tabs.Tabs id="hotels" aria-label="Hotels to choose from" items={Part.all} selected={@part} on.select={@part = value}>
+    <tabs.Tabs
+      id="hotels"
+      aria-label="Hotels to choose from"
+      items={Part.all}
+      selected={@part}
+      on.select={@part = value}
+    >
       view label(choice) { {choice.label} }
     </tabs.Tabs>
     <tabs.Panel id="hotels">
@@ -45,7 +51,11 @@ view Listings(on.choose: Hotel) {
       </Listing>
     }
     for i, best in game.carved_bests() key i {
-      <Listing name={hotels.own_name} best={best} on.choose={on.choose(carved_hotel(best.lines[0]))}>
+      <Listing
+        name={hotels.own_name}
+        best={best}
+        on.choose={on.choose(carved_hotel(best.lines[0]))}
+      >
         if best.day() > 1 { <span class="score">"Best: {best.day()} days"</span> }
       </Listing>
     }
