@@ -89,35 +89,46 @@ These hold for every sentence and forecast, in calls that return. "Reads properl
 - The poem is every sentence of the season, letter for letter and in order, with only capitals changed and a comma or a full stop added. So is its copy, under the heading. The part that's picked out in each line is the very letter or word that melted (`poem.stet`).
 - The record is the longer of the search's season and your best, or the search's on a tie. It has the same opening sentence and forecast as the season that's being played, and is never shorter than it. The best follows each melt, and Undo and Start over leave it alone (`hotels.stet`, `stay.stet`).
 - The desk's refusal is about today's sentence. A hint is an allowed melt, from which a real season reaches the day that it names. Where the record had today's sentence on the same day and went on, a hint is given, and it names the record's last day or a later one (`stay.stet`).
-- Saved melts are played in order, up to the first that the rules forbid. A season that's noted in the ledger comes back exactly, that hotel's best becomes the longer of the two, and no other hotel's season or best changes. That supposes that a sentence always comes with the same forecast (`season.stet`, `ledger.stet`).
+- Saved melts are played in order, up to the first that the rules forbid. A season that's noted in the ledger comes back exactly, that hotel's best becomes the longer of the two, and no other hotel's season or best changes. That holds between two dates, or a date and a carved hotel, that share a sentence. It supposes that a hotel always comes with the same forecast (`season.stet`, `ledger.stet`).
 - A typed sentence is turned away only for a reason that's true of its words, and otherwise its hotel opens under just those words. A link is objected to exactly when it has words and would be turned away, and for the same reason. Reading the words from the text is only tested (`hotels.stet`).
+- A date's hotel has the almanac's sentence and weather for that date, and a typed sentence never opens a date's hotel. What the almanac holds is only tested (`hotels.stet`).
+- A link with a date opens that date's hotel exactly when it's from 2027 through tomorrow, whatever sentence comes with it. Otherwise the objection gives the true reason. A link with an empty date goes by its sentence (`links.stet`).
+- A melt that's noted in the guest book earns a stamp exactly when its hotel is closed and has today's date. The stamp is gold exactly when it was already, or the season is as long as the record and no help was noted there. No other date's stamp changes (`guest_book.stet`).
+- Nothing that the guest book can do loses a stamp, lowers one or forgets help, whatever date it's told. The streak is the whole run of stamped dates that ends today, or yesterday if today has none. Reading the clock, and telling the book of each closing melt, Hint and "Reveal the record", are only tested (`guest_book.stet`).
 
 ## What's only tested
 
 - That the vocabulary and grammar agree with English, by examples. The word lists were written by hand, and haven't been checked against a dictionary.
-- The reason that follows the place in a refusal, the parts of speech, and the poem's capitals and dates.
+- The reason that follows the place in a refusal, the remark on agreement, the parts of speech, and the poem's capitals and dates.
 - That no season beats a built-in hotel's record, by trying every sentence that can be reached. That a hint is given where the record didn't pass, and that following the hints reaches the record.
 - That a built-in hotel's sentence gets that hotel's forecast, even when it's typed, and that no release changes that forecast or shortens the record.
 - That no released word has lost a role or its article, and that every released shape of sentence still reads, at any length. So do all 29,291 sentences that the built-in hotels could reach if the sun never shone.
+- That each of the almanac's hotels meets the rules above, by trying them all, and that no release changes what a date gives. That its sentences are natural English was only judged by reading them.
+- That the page follows the device's date, in three time zones and across midnight.
 - That nothing panics, and that the door's pieces and shade agree with the rules, on random ways through the built-in hotels.
-- That the page saves its ledger and reads it back, with two tabs too, and links. A browser has no lock on its storage, so if two tabs save within a few milliseconds, one change may be lost.
-- All that the page shows. Page tests read back its figures, messages and poems, which word a refusal marks, and some of the canvas's pixels. They look for rays at every shaded letter of a few sentences, at a phone's width and a desktop's.
+- That the page saves its ledger and guest book and reads them back, with two tabs too, and links. A browser has no lock on its storage, so if two tabs save within a few milliseconds, one change may be lost.
+- All that the page shows. Page tests read back its figures, messages and poems, which word a refusal marks, and some of the canvas's pixels. They look for rays at every shaded letter of a few sentences, at a phone's width and a desktop's, and follow one ray out of the shade.
 - Which notes are played, that none is while the page is muted, and that Mute tells the speaker to cut off the rest. The compiler checks that every note goes through the one function that obeys Mute.
 - Reduced motion. The canvas is checked by its pixels, but the poem's animations only by reading the style sheet.
 
 That each built-in hotel's sentence reads properly is checked when the page is built, and again when it opens.
 
+With a year of play saved, the guest book opened in about 60 ms in Chromium on a desktop. That was measured by hand.
+
 Most of the scenery has only been looked at. The tests of sound stop at the speaker's port, so the browser's own output and its cutting off were only measured by hand in Chromium. Nobody has listened to them.
 
 ## The code
 
-It's all in site/src. The rules are the files at its top, apart from `app`, `game`, `keys`, `sound` and `speaker`, which hold the page's state. words/ has the word lists, scene/ lays out and draws the picture, and views/ has the markup.
+It's all in site/src. The rules are the files at its top, apart from `app`, `game`, `keys`, `sound`, `speaker` and `today`, which hold the page's state. words/ has the word lists, scene/ lays out and draws the picture, and views/ has the markup.
+
+almanac.txt has the daily hotels: 385 sentences, each with its week. The dates go through it in order and then start again, so a puzzle comes back after 385 dates. Never add, move or change a line, since that changes what a date gives.
 
 promised/ has the words and the grammar as they were released, for the tests to hold later releases to. When you release a new word or shape, add it there too, and never take one out. Don't build a new hotel on a sentence that could already be carved unless it keeps the carved weather, since players may have seasons there.
 
 The page uses Stet's look, icons, dialog, tabs, toasts, shortcuts and list_keys. It leaves these parts:
 
 - extra/undo, since a season already holds its whole history.
-- extra/data_table, since the hotels are a list of buttons, with nothing to sort or filter.
+- extra/data_table, since the hotels are a list of buttons and the guest book is a calendar, with nothing to sort or filter.
+- widgets/list_keys in the guest book, since it moves along one row or column, and a month is a grid.
 - widgets/toasts for a bad link's message, since that marks a word of the sentence, and a toast holds only plain text.
 - widgets/tooltips, since a tip on a letter would cover its neighbors. The calendar's days have only a plain `title`.
