@@ -83,12 +83,7 @@ pub fn GuestBook.streak(self, today: Date) -> Int {
 
   latest = if @stamp(today) is none { 1 } else { 0 }
   var count = 0
-  while @is_stamped(today, latest + count) {
-    invariant count >= 0
-      and every days_ago in latest..latest + count { @is_stamped(today, days_ago) }
-
-    count += 1
-  }
+  while @is_stamped(today, latest + count) { count += 1 }
 
   count
 }

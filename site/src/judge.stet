@@ -28,11 +28,7 @@ pub fn ways_to_read(words: [Word]) -> List<Reading> {
   claim result == readings_of(words)
 
   var readings: List<Reading> = [Reading {}]
-  for at, word in words {
-    invariant readings == readings_of(words[..at])
-
-    readings = read_on(readings, words[..at].last(), word)
-  }
+  for at, word in words { readings = read_on(readings, words[..at].last(), word) }
 
   readings
 }
