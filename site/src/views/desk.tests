@@ -22,8 +22,9 @@ test "where a word comes twice, the mark is on the one at which the grammar fail
   tab = open_page()
   tab.click("Melt S, letter 1 of SPLAYS")
   tab.click("Melt S, letter 5 of PLAYS")
-  expect tab.texts(css(".refusal"))
-    == ["The grammar fails at THE (word 4): PLAY needs a verb after it."]
+  expect tab.texts(css(".refusal")) == [
+    "The grammar fails at THE (word 4): PLAY needs a verb after it. PLAY, as a verb, doesn’t agree with its subject.",
+  ]
   expect marked_line(tab, ".desk") == "THE STRANGER PLAY [THE] STRINGS"
 }
 
