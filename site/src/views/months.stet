@@ -85,7 +85,8 @@ view Square(date: Date, on.choose) {
   fn move_focus(event: KeyEvent) {
     days = days_moved_by(event.key) else return
     event.prevent_default()
-    Window.focus("date-{date.day + days}")
+    next = date.plus_days(days) else return
+    if next.month == date.month and next <= today.date { Window.focus("date-{next.day}") }
   }
 
   <li style.grid-column={date.weekday()} class.on-show={date == game.hotel.date}>
