@@ -14,6 +14,8 @@ Click a letter to melt it, or the drop under a word to melt all of it. From the 
 
 There's also a new hotel every day, The Wayside Inn, which is the same for everyone. "Today's hotel" opens it. Close it on its own date to earn a stamp in the guest book, under Hotels, and come back each day to keep up a streak.
 
+On closing day, "Challenge a friend" copies a link to that hotel with your best there. Whoever opens it is told how long you lasted, and on their own closing day, whether they beat you.
+
 It's written in Stet, whose pages are experimental. It has been tried only in Chromium.
 
     stet run --watch    # serves the page, and needs Node 22.15 or later
@@ -39,7 +41,7 @@ Where the brief is silent, these were decided:
 - A word that comes more than once is named with its number, as in THE (word 4). A fault of grammar is counted in the sentence that would be left.
 - Where only agreement kept the word before the fault from being the verb, the refusal adds that, as for THE STRANGER PLAY THE STRINGS. "Only" means that the grammar would have got past the fault if the verb had agreed, so nothing is added for THE STRANGER SLEEP THE STRINGS.
 - Your own sentence may have up to 44 letters.
-- A hotel's record is the longer of two seasons: the one that a bounded search found, and your best there. On a tie, the search's stays, and of your own, the earlier. Your record is kept in your browser, so a friend's link shows the search's.
+- A hotel's record is the longest of three seasons: the one that a bounded search found, your best there, and a friend's challenge. On a tie, they come in that order, and of your own, the earlier stays. Your record is kept in your browser, so the hotel's usual address doesn't bring it to a friend.
 - Whenever today's sentence is the record's sentence for the same day, a hint sees at least as far as the record. Elsewhere it comes from the search alone, and can miss a way to the record.
 - A best poem ends where that season did, even if it never closed. Reading it changes no season, and doesn't change which hotel is on show.
 - The address always names the hotel on show. A link whose sentence can't be played opens the last hotel that was chosen or played at, or the first. It says so, with the reason that Carve your own gives, unless it has no words at all.
@@ -75,6 +77,32 @@ Where the ticket is silent, these were decided:
 - If the clock has gone back so far that a link wouldn't open the last hotel, the first hotel opens in its place. Its season waits for it.
 - On a device whose date is before 2027, "Today's hotel" says when the first one opens.
 - A poem's title has the hotel's date, but its season still starts on 21 March, as at every hotel. "Next hotel" leads to the first of the seven.
+
+### Challenges
+
+These must always hold:
+
+- Opening a challenge never changes your season, best or stamp at any hotel.
+- A challenge shows only at the hotel that it was sent from.
+- Every link and save from before there were challenges works as it did.
+
+The rest:
+
+- At every hotel, closing day has "Challenge a friend". It copies a link with your best there, and says that it did, or that the browser wouldn't. The link is at most 120 characters longer than the hotel's usual address.
+- Whoever opens it gets that hotel as they left it, at its usual address. While they play there, the page says "Your friend lasted 5 days." Closing day says whether that season beat the friend, tied or fell short, and by how many days.
+- While the friend's season is longer than both the search's and your best, it's the hotel's record, everywhere on the page. It never counts as your best.
+- The browser remembers one challenge for each hotel, the longest that it has opened. It outlasts a reload, Start over and a visit to another hotel.
+- A link that opens no hotel is treated like any bad link, and leaves no challenge.
+- Opening a challenge isn't help, so a stamp can still turn gold.
+
+Where the ticket is silent, these were decided:
+
+- A link holds the season's melts and not a number, since a record has to be a real season. They're played again by the rules when it's opened.
+- A link that was cut short, mistyped or moved to another hotel's address still opens the hotel that it names, but leaves no challenge, and says so. That guards against accidents. It can't show who played the season, or with what help.
+- A friend's record is the record in every way: hints follow it, "Reveal the record" shows its poem, and a gold stamp needs a season as long. A stamp that's already gold stays gold.
+- Once you equal a friend who had outlasted the search, the record is yours.
+- Of two challenges that are equally long, the earlier stays. Your own link counts as a friend's if you open it.
+- As with any link, a carved sentence is listed under Hotels only after your first move there.
 
 ## What's proved
 
