@@ -18,7 +18,12 @@ pub fn name_of(season: Season, date: Date? = none) -> Text {
   if date is some(day) { "{day}" } else { written(season.lines[0]) }
 }
 
-proof fn names_tell_hotels_apart(one: Season, one_date: Date?, other: Season, other_date: Date?) {
+pub proof fn names_tell_hotels_apart(
+  one: Season,
+  one_date: Date?,
+  other: Season,
+  other_date: Date?,
+) {
   claim if name_of(one, date: one_date) == name_of(other, date: other_date) {
     one_date == other_date and (one_date is not none or one.lines[0] == other.lines[0])
   }
