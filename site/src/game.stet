@@ -4,6 +4,7 @@ import storage
 import time { Date }
 import widgets/toasts
 import ./almanac { first_date, in_words }
+import ./challenges { Challenges }
 import ./guest_book { GuestBook }
 import ./hotels { Hotel }
 import ./ledger { Ledger, name_of }
@@ -22,7 +23,10 @@ live saved = storage.slot("ledger", Ledger {}, on.outside_change: catch_up())
 live saved_book = storage.slot("guest_book", GuestBook())
 pub live book = @saved_book.value
 
-var stay = Stay(first_hotel(), @saved.value)
+// So has this, for the same reason.
+live saved_challenges = storage.slot("challenges", Challenges(), on.outside_change: catch_up())
+
+var stay = Stay(first_hotel(), @saved.value, @saved_challenges.value)
 
 // What's wrong with the link that opened the page, until the player has moved on.
 pub var bad_link: Objection? = link().objection(today.date)
@@ -57,6 +61,10 @@ task keep_address {
 }
 
 pub fn best_at(place: Hotel) -> Season { @saved.value.best(place.opening(), date: place.date) }
+
+pub fn record_at(place: Hotel) -> Season {
+  place.record(best_at(place), @saved_challenges.value.friend(place.opening(), place.date))
+}
 
 pub fn best_on(date: Date) -> Season { @saved.value.best(hotels.opening_on(date), date: date) }
 
@@ -120,7 +128,7 @@ fn go_back_to(day: Int) {
 
 pub fn visit(take place: Hotel) {
   read_again()
-  @stay = Stay(place, @saved.value)
+  @stay = Stay(place, @saved.value, @saved_challenges.value)
   finish_move()
 }
 
@@ -145,7 +153,7 @@ fn finish_move() {
 }
 
 // Another tab may have played at this hotel, and a move from the old season would erase its days.
-fn catch_up() { @stay.catch_up(@saved.value) }
+fn catch_up() { @stay.catch_up(@saved.value, @saved_challenges.value) }
 
 // A tab that was frozen hears of nothing, so each move checks that it's made on today's sentence.
 fn was_behind() -> Bool {
@@ -157,4 +165,5 @@ fn was_behind() -> Bool {
 pub fn read_again() {
   @saved.read_again()
   @saved_book.read_again()
+  @saved_challenges.read_again()
 }

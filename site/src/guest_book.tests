@@ -1,3 +1,4 @@
+import ./challenges { Challenges }
 import ./hotels { Hotel }
 import ./ledger { Ledger }
 import ./season { Season }
@@ -17,11 +18,18 @@ table melts_for(ending: Ending) -> List<Melt> {
   :long  => [:letter(1, 0), :letter(1, 1), :letter(0, 0)]
 }
 
-fn stay_with(ending: Ending, date: Date?, found: Ending = :long, best: Ending = :open) -> Stay {
+fn stay_with(
+  ending: Ending,
+  date: Date?,
+  found: Ending = :long,
+  best: Ending = :open,
+  friend: Ending? = none,
+) -> Stay {
   opening = Season.open(carved("SHE SPLAYS"), Forecast("--L")) catch _ { panic("it reads") }
-  var ledger = Ledger {}
+  var ledger = Ledger {}, challenges = Challenges()
   for played in [best, ending] { ledger.note(opening.after(melts_for(played)), date: date) }
-  Stay(Hotel { name: "Inn", found: opening.after(melts_for(found)), date }, ledger)
+  if friend is some(theirs) { challenges.note(opening.after(melts_for(theirs)), date) }
+  Stay(Hotel { name: "Inn", found: opening.after(melts_for(found)), date }, ledger, challenges)
 }
 
 test "gold goes by the record at that melt, even the player's own, and outlasts a longer one" {
@@ -30,6 +38,15 @@ test "gold goes by the record at that melt, even the player's own, and outlasts 
   book.note_melt(stay_with(:long, day(1), found: :short), day(1))
   book.note_melt(stay_with(:short, day(2), found: :short), day(2))
   book.note_melt(stay_with(:short, day(2), found: :long), day(2))
+  expect [0, 1, 2].map(number => book.stamp(day(number))) == [:plain, :gold, :gold]
+}
+
+test "gold takes a season as long as a friend's record, and outlasts one that comes later" {
+  var book = GuestBook()
+  book.note_melt(stay_with(:short, day(0), found: :short, friend: :long), day(0))
+  book.note_melt(stay_with(:long, day(1), found: :short, friend: :long), day(1))
+  book.note_melt(stay_with(:short, day(2), found: :short), day(2))
+  book.note_melt(stay_with(:short, day(2), found: :short, friend: :long), day(2))
   expect [0, 1, 2].map(number => book.stamp(day(number))) == [:plain, :gold, :gold]
 }
 

@@ -22,13 +22,19 @@ pub fn Hotel.opening(self) -> Season {
   @found.back_to(1)
 }
 
-// The record to advertise to a player who has this best. On a tie, the search's season stays.
-pub fn Hotel.record(self, best: Season) -> Season {
-  claim result == best or result == @found
-  claim result.day() >= best.day() and result.day() >= @found.day()
-  claim if best.day() == @found.day() { result == @found }
+// The record to advertise to a player who has this best, and perhaps a friend's challenge. On a
+// tie, the search's season stays, and after it the player's.
+pub fn Hotel.record(self, best: Season, friend: Season?) -> Season {
+  claim result == match friend {
+    some(theirs) if theirs.day() > @found.day() and theirs.day() > best.day() => theirs
+    else => if best.day() > @found.day() { best } else { @found }
+  }
 
-  @found.or_longer(best)
+  claim result.day() >= best.day() and result.day() >= @found.day()
+  claim if friend is some(theirs) { result.day() >= theirs.day() }
+
+  own = @found.or_longer(best)
+  if friend is some(theirs) { own.or_longer(theirs) } else { own }
 }
 
 // A hotel that hasn't been checked yet. Its melts are only a proposal for a record.

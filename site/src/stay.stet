@@ -1,6 +1,8 @@
-// The player's stay at one hotel: their season, their best, and what the desk is saying.
+// The player's stay at one hotel: their season, their best, a friend's challenge, and what the desk
+// is saying.
 //
-// Only this file can make or change a Stay, so no handler can put the three out of step.
+// Only this file can make or change a Stay, so no handler can put them out of step.
+import ./challenges { Challenges }
 import ./hotels { Hotel }
 import ./ledger { Ledger }
 import ./search { longest_from }
@@ -13,11 +15,13 @@ pub type Notice = quiet | refused(Melt, Refusal) | hinted(Melt, last_day: Int)
 pub type Stay {
   pub readonly hotel: Hotel,
   pub readonly season: Season,
-  best: Season,
+  pub readonly best: Season,
+  pub readonly friend: Season?,
   pub readonly notice: Notice,
 }
   // The record on show was set from the sentence that's being played, in the same weather.
   claim @season.opens_like(@hotel.found) and @season.opens_like(@best)
+  claim if @friend is some(theirs) { @season.opens_like(theirs) }
   claim @best.day() >= @season.day()
   // A refusal is always about today's sentence.
   claim if @notice is :refused(melt, reason) {
@@ -28,9 +32,10 @@ pub type Stay {
     any longer: Season { bears_out(longer, @season, melt, last_day) }
   }
   // Wherever the record passed, a hint sees at least as far as it.
-  claim if @notice is :hinted(_, last_day) and @hotel.record(@best).passes_through(@season) {
-    last_day >= @hotel.record(@best).day()
-  }
+  claim if @notice is :hinted(_, last_day)
+      and @hotel.record(@best, @friend).passes_through(@season) {
+        last_day >= @hotel.record(@best, @friend).day()
+      }
 
 spec fn bears_out(longer: Season, today: Season, melt: Melt, last_day: Int) -> Bool {
   longer.continues(today)
@@ -38,40 +43,43 @@ spec fn bears_out(longer: Season, today: Season, melt: Melt, last_day: Int) -> B
     and longer.day() == last_day
 }
 
-// Each hotel is found as it was left.
-pub fn Stay.new(take hotel: Hotel, ledger: Ledger) -> Stay {
+// Each hotel is found as it was left, whatever challenges have been opened.
+pub fn Stay.new(take hotel: Hotel, ledger: Ledger, challenges: Challenges) -> Stay {
   claim result.hotel == hotel and result.season == ledger.current(hotel.opening(), date: hotel.date)
   claim result.best == ledger.best(hotel.opening(), date: hotel.date)
+  claim result.friend == challenges.friend(hotel.opening(), hotel.date)
 
   season = ledger.current(hotel.opening(), date: hotel.date)
   best = ledger.best(hotel.opening(), date: hotel.date)
-  Stay { hotel, season, best, notice: :quiet }
+  friend = challenges.friend(hotel.opening(), hotel.date)
+  Stay { hotel, season, best, friend, notice: :quiet }
 }
 
 pub fn Stay.record(self) -> Season {
-  claim result == @hotel.record(@best) and result.opens_like(@season)
+  claim result == @hotel.record(@best, @friend) and result.opens_like(@season)
   claim result.day() >= @best.day() and result.day() >= @season.day()
 
-  @hotel.record(@best)
+  @hotel.record(@best, @friend)
 }
 
-// Whether the player has outlasted the search.
+// Whether the player has outlasted the search, and no friend has outlasted them.
 pub fn Stay.holds_record(self) -> Bool {
-  claim result == (@record() != @hotel.found)
+  claim result == (@record() == @best and @record() != @hotel.found)
 
-  @best.day() > @hotel.found.day()
+  @best.day() > @hotel.found.day() and @best.day() == @record().day()
 }
 
-pub fn Stay.catch_up(edit self, ledger: Ledger) {
+pub fn Stay.catch_up(edit self, ledger: Ledger, challenges: Challenges) {
   claim @hotel == old @hotel and @season == ledger.current(@hotel.opening(), date: @hotel.date)
   claim @best == ledger.best(@hotel.opening(), date: @hotel.date)
+  claim @friend == challenges.friend(@hotel.opening(), @hotel.date)
 
   // What's played at another hotel doesn't interrupt the desk.
   claim if @season == old @season and @record() == old @record() { @notice == old @notice }
 
-  latest = Stay(@hotel, ledger)
+  latest = Stay(@hotel, ledger, challenges)
   is_unchanged = latest.season == @season and latest.record() == @record()
-  if is_unchanged { @best = latest.best } else { self = latest }
+  self = if is_unchanged { Stay { ..latest, notice: @notice } } else { latest }
 }
 
 // Returns false if the melt is refused.
@@ -83,7 +91,7 @@ pub fn Stay.melt(edit self, melt: Melt) -> Bool {
     @season == old @season and @notice is :refused(refused, _) and refused == melt
   }
 
-  claim @hotel == old @hotel
+  claim @hotel == old @hotel and @friend == old @friend
   claim @best == if @season.day() > old @best.day() { @season } else { old @best }
 
   refusal = @season.melt(melt)
@@ -95,7 +103,7 @@ pub fn Stay.melt(edit self, melt: Melt) -> Bool {
 pub fn Stay.go_back_to(edit self, day: Int) {
   require 1 <= day <= @season.day()
   claim @season.lines == (old @season.lines)[..day] and @hotel == old @hotel
-  claim @best == old @best
+  claim @best == old @best and @friend == old @friend
 
   @season = @season.back_to(day)
   @notice = :quiet
@@ -103,6 +111,7 @@ pub fn Stay.go_back_to(edit self, day: Int) {
 
 pub fn Stay.ask_for_hint(edit self) {
   claim @season == old @season and @hotel == old @hotel and @best == old @best
+  claim @friend == old @friend
   claim if @record().passes_through(@season) and @record().day() > @season.day() {
     @notice is :hinted(_, _)
   }

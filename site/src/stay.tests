@@ -27,7 +27,7 @@ fn try_every_piece(stay: Stay) {
 // The claims leave out calls that panic, and all that's made from a season just to show it.
 test "any way through any hotel can be shown, hinted at and explained" (picks: [u8; 30]) {
   set_time_limit(120s)
-  var stay = Stay(hotels.all()[picks[0] % hotels.all().size], Ledger {})
+  var stay = Stay(hotels.all()[picks[0] % hotels.all().size], Ledger {}, Challenges())
   loop {
     expect parts_of_speech(stay.season.sentence())?.size == stay.season.sentence().size
     choices = allowed_melts(stay.season.sentence(), stay.season.weather())
@@ -51,7 +51,7 @@ fn easy_hotel() -> Hotel {
 }
 
 test "the search keeps the record on a tie, and so does the player's earlier season" {
-  var stay = Stay(easy_hotel(), Ledger {})
+  var stay = Stay(easy_hotel(), Ledger {}, Challenges())
   expect stay.melt(:letter(0, 0))
   expect stay.record() == easy_hotel().found and not stay.holds_record()
   expect stay.melt(:word(2))
@@ -73,17 +73,17 @@ test "a season can join the record from another way, on the same day only" {
 }
 
 test "a record that's set in another tab replaces this one's, and takes its hint away" {
-  var stay = Stay(easy_hotel(), Ledger {}), ledger = Ledger {}
+  var stay = Stay(easy_hotel(), Ledger {}, Challenges()), ledger = Ledger {}
   stay.ask_for_hint()
   ledger.note(stay.season.after([:letter(0, 0), :word(2)]))
   ledger.note(stay.season)
-  stay.catch_up(ledger)
+  stay.catch_up(ledger, Challenges())
   expect stay.season.day() == 1 and stay.record().day() == 3 and stay.notice == :quiet
 }
 
 test "taking the desk's hint every day reaches a built-in hotel's record" {
   set_time_limit(120s)
-  var stay = Stay(hotels.all()[each(0..hotels.all().size)], Ledger {})
+  var stay = Stay(hotels.all()[each(0..hotels.all().size)], Ledger {}, Challenges())
   loop {
     stay.ask_for_hint()
     :hinted(melt, _) = stay.notice else break
@@ -91,4 +91,30 @@ test "taking the desk's hint every day reaches a built-in hotel's record" {
   }
 
   expect stay.season.day() == stay.hotel.found.day()
+}
+
+fn challenge_of(melts: [Melt]) -> Challenges {
+  var challenges = Challenges()
+  challenges.note(easy_hotel().opening().after(melts), none)
+  challenges
+}
+
+test "a friend has the record only while they're ahead of both the search and the player" {
+  expect Stay(easy_hotel(), Ledger {}, challenge_of([:word(2)])).record() == easy_hotel().found
+
+  var stay = Stay(easy_hotel(), Ledger {}, challenge_of([:word(2), :word(2), :letter(1, 0)]))
+  expect stay.best.day() == 1 and written(stay.record().sentence()) == "SHE PLAYS"
+  expect stay.melt(:letter(0, 0)) and stay.melt(:word(2))
+  expect stay.best.day() == 3 and stay.record() == stay.friend and not stay.holds_record()
+  expect stay.melt(:word(2))
+  expect written(stay.record().sentence()) == "HE SPLAYS" and stay.holds_record()
+}
+
+test "a challenge from another tab takes the hint away only if it changes the record" {
+  var stay = Stay(easy_hotel(), Ledger {}, Challenges())
+  stay.ask_for_hint()
+  stay.catch_up(Ledger {}, challenge_of([:word(2)]))
+  expect stay.friend?.day() == 2 and stay.notice is :hinted(_, _)
+  stay.catch_up(Ledger {}, challenge_of([:word(2), :word(2)]))
+  expect stay.record().day() == 3 and stay.notice == :quiet
 }

@@ -47,7 +47,7 @@ view Listings(on.choose: Hotel) {
     for hotel in game.built_in key hotel.name {
       best = game.best_at(hotel)
       <Listing name={hotel.name} best={best} on.choose={on.choose(hotel)}>
-        <Score best={best.day()} record={hotel.record(best).day()}/>
+        <Score best={best.day()} record={game.record_at(hotel).day()}/>
       </Listing>
     }
     for i, best in game.carved_bests() key i {

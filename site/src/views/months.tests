@@ -1,5 +1,6 @@
 import json
 import test_tabs { BrowserTab, css, wait }
+import ../challenges { Challenges }
 import ../guest_book { GuestBook }
 import ../ledger { Ledger }
 import ../player {
@@ -27,7 +28,7 @@ fn save_play(tab: BrowserTab, dates: [Date]) {
     hotel = hotels.for_date(date)
     ledger.note(hotel.found, date: date)
     if date.day % 3 != 0 { book.note_help(date) }
-    book.note_melt(Stay(hotel, ledger), date)
+    book.note_melt(Stay(hotel, ledger, Challenges()), date)
   }
 
   tab.store(:local, "ledger", json.encode(ledger))
