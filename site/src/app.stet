@@ -1,5 +1,6 @@
 import icons { Icon }
 import widgets/toasts
+import ./copier { BrowserCopier, Copier }
 import ./game
 import ./keys
 import ./ledger
@@ -15,6 +16,7 @@ import ./views/rules { Rules }
 import ./views/workshop { Workshop }
 
 with Speaker = WebAudio {}
+with Copier = BrowserCopier {}
 
 // No sound goes around the one function that obeys Mute.
 claim never uses Speaker.play except [sound.play]

@@ -1,10 +1,12 @@
 // The game that's being played, and all that the player can do to it.
+import browser
 import router
 import storage
 import time { Date }
 import widgets/toasts
 import ./almanac { first_date, in_words }
 import ./challenges { Challenges }
+import ./copier { Copier }
 import ./guest_book { GuestBook }
 import ./hotels { Hotel }
 import ./ledger { Ledger, name_of }
@@ -112,6 +114,19 @@ pub fn ask_for_hint() {
 pub fn note_help() {
   date = @hotel.date else return
   @saved_book.change(it => it.note_help(date))
+}
+
+pub action copy_challenge() {
+  overlap if running
+
+  // A tab that was frozen may not have heard of the player's best.
+  read_again()
+  (address, best) = (window.origin + router.url.cut('#').0, copy @stay.best)
+  if await Copier.write(links.with_challenge(address, best, @hotel.date)) is :copied {
+    toasts.show("The link is copied, with your best of {best.day()} days.", kind: :success)
+  } else {
+    toasts.show("This browser wouldn’t copy the link.", kind: :error)
+  }
 }
 
 pub fn undo() {

@@ -1,7 +1,10 @@
 // What an address asks for, and whether it can have it.
 import time { Date }
 import ./almanac { first_date }
-import ./hotels { Draft, Hotel }
+import ./challenge_code
+import ./hotels { Draft, Hotel, most_letters }
+import ./season { Season }
+import ./sentence { letter_count }
 
 // What became of a date that an address named.
 pub type Booking = not_a_date | before_the_first | not_yet(Date) | open(Date)
@@ -54,6 +57,16 @@ pub fn Link.objection(self, today: Date) -> Objection? {
   if @date.is_empty() { return :to_sentence(try hotels.objection_to(@sentence)) }
   verdict = read_date(@date, today)
   if verdict is :open(_) { none } else { :to_date(verdict) }
+}
+
+// A hotel's usual address, which always has a query, with the player's best there.
+pub fn with_challenge(address: Str, best: Season, date: Date?) -> Text {
+  require letter_count(best.lines[0]) <= most_letters
+
+  // It has to suit a text message.
+  claim result.size <= address.size + 120
+
+  "{address}&challenge={challenge_code.write(best, date)}"
 }
 
 // The ledger names a hotel by its date or by its sentence, and no text is both.

@@ -35,6 +35,9 @@ pub view Desk() {
         <Icon name={icons.snowflake}/>"Start over"
       </button>
       if game.is_closed {
+        <button on.click={game.copy_challenge()}>
+          <Icon name={icons.swords}/>"Challenge a friend"
+        </button>
         <button class="primary end" on.click={game.visit_next()}>
           "Next hotel"<Icon name={icons.arrow_right}/>
         </button>
