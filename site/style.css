@@ -19,11 +19,14 @@ h2 { font: 1.5rem/1.3 var(--font-heading) }
 
 /* The page narrows in a short window, so that the desk stays in sight under the picture. */
 main {
-  width: min(100%, max(900px, (100dvh - 250px) * 1200 / 530), 1500px);
+  --around-picture: 250px;
+  width: min(100%, max(900px, (100dvh - var(--around-picture)) * 1200 / 530), 1500px);
   margin: 0 auto;
   padding: 0 16px 12px;
   background: none;
 }
+
+main:has(.rival) { --around-picture: 288px }
 
 .masthead { display: flex; align-items: center; gap: 4px; min-height: 56px }
 .masthead h1 { margin: 0 auto 0 0; color: var(--ice); font-size: 1.5rem; font-weight: 400 }
@@ -138,6 +141,10 @@ main {
 .desk [role=status] { flex: 1 }
 .desk button:not(.primary) { background: var(--edge) }
 .desk button:enabled:hover { filter: brightness(1.15) }
+.desk:has(.rival) { flex-wrap: wrap; row-gap: 6px }
+.rival { flex-basis: 100%; margin: 0; padding-bottom: 6px; border-bottom: 1px solid var(--edge); font-size: 1rem }
+.rival svg { display: inline; margin-right: 8px; color: var(--sun); vertical-align: -.15em }
+.rival strong { display: inline-block; color: var(--sun) }
 .line { margin: 0; color: var(--ice); font: 1.2rem/1.4 var(--font-heading); letter-spacing: .04em }
 .note { margin: 6px 0 0; color: var(--faint); font-size: 1rem }
 .refusal { color: var(--crack) }
@@ -295,7 +302,7 @@ button.ghost:hover { background: var(--edge) }
   .desk .row { flex: 1; gap: 6px }
   .desk button { flex: auto; padding: 0 8px }
   .line { font-size: 1rem }
-  .note { font-size: .92rem }
+  .note, .rival { font-size: .92rem }
   .calendar { align-items: start; gap: 6px }
   .calendar ol { display: grid; grid-template-columns: repeat(7, 1fr) }
   .hotel > .closing { margin: 8px 0 0 }

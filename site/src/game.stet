@@ -5,6 +5,7 @@ import storage
 import time { Date }
 import widgets/toasts
 import ./almanac { first_date, in_words }
+import ./challenge_code
 import ./challenges { Challenges }
 import ./copier { Copier }
 import ./guest_book { GuestBook }
@@ -28,6 +29,10 @@ pub live book = @saved_book.value
 // So has this, for the same reason.
 live saved_challenges = storage.slot("challenges", Challenges(), on.outside_change: catch_up())
 
+// These are read once, since the address soon goes back to the hotel's usual one.
+var linked_hotel: Hotel? = link().hotel(today.date)
+var linked_challenge: Text? = router.query("challenge")
+
 var stay = Stay(first_hotel(), @saved.value, @saved_challenges.value)
 
 // What's wrong with the link that opened the page, until the player has moved on.
@@ -35,6 +40,7 @@ pub var bad_link: Objection? = link().objection(today.date)
 
 pub live hotel = @stay.hotel
 pub live season = @stay.season
+pub live friend = @stay.friend
 pub live record = @stay.record()
 pub live holds_record = @stay.holds_record()
 pub live notice = @stay.notice
@@ -47,8 +53,23 @@ fn link() -> Link {
 pub fn dismiss_bad_link() { @bad_link = none }
 
 fn first_hotel() -> Hotel {
-  if link().hotel(today.date) is some(linked) { return linked }
+  if @linked_hotel is some(linked) { return linked }
   link_to(@saved.value.last_visited).hotel(today.date) else @built_in[0]
+}
+
+// The hotel that opens in place of a bad link's gets no challenge.
+task open_challenge {
+  (some(place), some(code)) = (copy @linked_hotel, copy @linked_challenge) else return
+  if challenge_code.read(code, place.opening(), place.date) is some(theirs) {
+    @saved_challenges.change(it => it.note(theirs, place.date))
+    catch_up()
+  } else {
+    toasts.show(
+      "That link’s challenge can’t be read. Ask for it again.",
+      kind: :error,
+      duration: 10s,
+    )
+  }
 }
 
 // The address names the hotel, and so is a link to share.

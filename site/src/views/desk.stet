@@ -7,6 +7,7 @@ import ../judge { Fault }
 import ../season { Refusal, allowed_melts }
 import ../sentence { Melt, Sentence, melted, name_word, spell }
 import ../weather { Weather }
+import ./rival { Rival }
 
 table advice(weather: Weather) -> Str {
   :cloud     => "It’s cloudy, so anything may melt."
@@ -16,6 +17,7 @@ table advice(weather: Weather) -> Str {
 
 pub view Desk() {
   <div class="desk">
+    <Rival/>
     <div role="status">
       match game.notice {
         :quiet if game.is_closed => <Closed/>
