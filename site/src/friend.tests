@@ -1,8 +1,15 @@
 // Challenges, from the sender's closing day to the friend's.
 import test_tabs { BrowserTab, css }
+import ./challenge_code
 import ./copier { Copier }
 import ./hotels
-import ./player { close_early, open_page, open_page_in, over_the_door, play, visit }
+import ./links
+import ./player {
+  carve, clock_at, close_early, finish, first_of_march, hasty, look_away, march, open_page,
+  open_page_in, over_the_door, play, visit,
+}
+import ./record { brides, figures, long_way, melt_all }
+import ./search
 
 with test_tabs
 
@@ -21,8 +28,6 @@ fn copy_link(sender: BrowserTab) -> Text {
 }
 
 fn rival(tab: BrowserTab) -> Text { tab.texts(css(".rival")).join("") }
-
-fn figures(tab: BrowserTab) -> List<Text> { tab.texts(css(".today, .record")) }
 
 test "closing day copies a link by keyboard, and says that it did" {
   tab = open_page()
@@ -106,6 +111,143 @@ test "case 3: a link has the sender's best, and a shorter one doesn't replace it
 
   // What's sent on is the player's own best, and not the friend's.
   expect copy_link(tab) == five_days
+}
+
+const brides_sentence = "THE BRIDES STRAINED THEIR BRANDS NEAR THE COASTS"
+const nineteen_days = "/?sentence=the%20brides%20strained%20their%20brands%20near%20the%20coasts&challenge=ecefbbgaedebeadaabbebeeeecbadabbbbcaf0347a6f"
+
+test "case 4: a friend who outlasted the search has the record, which isn't the player's best" {
+  set_time_limit(180s)
+  sender = open_page(browser: "sender")
+  carve(sender, brides_sentence)
+  melt_all(sender, long_way)
+  expect copy_link(sender) == nineteen_days
+
+  tab = open_page(address: nineteen_days)
+  expect figures(tab) == ["Day 1", "Record 19"] and rival(tab) == "Your friend lasted 19 days."
+  expect tab.count(css(".calendar li")) == 19
+  melt_all(tab, long_way[..1])
+  tab.click("Hotels")
+  expect tab.texts(css(".score"))[7..] == ["Best: 2 days"]
+
+  third = open_page(address: sender.address(), browser: "third")
+  expect figures(third) == ["Day 1", "Record 17"] and rival(third) == ""
+}
+
+test "hints and closing day go by a friend's record, until the player equals it" {
+  set_time_limit(180s)
+  tab = open_page(address: nineteen_days)
+  play(tab, (hotels.for_sentence(brides_sentence) else panic("it reads properly")).found)
+  expect tab.has_text(css(".note"), "closes after 17 days. The record is 2 days longer.")
+  expect rival(tab) == "Your friend lasted 19 days. You fell short by 2 days."
+  tab.click("Reveal the record")
+  expect tab.count(css(".poem li")) == 19 and tab.texts(css(".poem li")).last() == "He rained."
+
+  tab.click("Start over")
+  tab.click("Hint")
+  expect tab.texts(css(".note")) == ["Try {long_way[0]}. The concierge sees a way to day 19."]
+  melt_all(tab, long_way[..17])
+  expect figures(tab) == ["Day 18", "Record 19"]
+  melt_all(tab, long_way[17..])
+  expect tab.has_text(css(".note"), "The record is yours!")
+  expect rival(tab) == "Your friend lasted 19 days. You tied with your friend."
+}
+
+const short_way: List<Text> = [
+  "the word THE (word 1)",
+  "the word STREAMING",
+  "the word FROM",
+  "the word THE",
+  "R, letter 4 of HEARTHS",
+  "S, letter 1 of SPARKS",
+  "P, letter 1 of PARKS",
+]
+
+const eight_days = "/?date=2027-03-01&challenge=aacacacaceabab3c1f2178"
+
+test "case 5: a date's challenge leaves the season alone, and its stamp can still be gold" {
+  set_time_limit(180s)
+  sender = open_page(browser: "sender")
+  sender.click("Today’s hotel")
+  melt_all(sender, short_way)
+  expect copy_link(sender) == eight_days
+
+  tab = open_page_in("Europe/London", address: "/?date=2027-03-01")
+  melt_all(tab, short_way[..2])
+  tab.visit(eight_days)
+  expect figures(tab) == ["Day 3", "Record 16"] and rival(tab) == "Your friend lasted 8 days."
+  expect tab.address() == "/?date=2027-03-01" and tab.stored(:local, "guest_book") is none
+
+  carve(tab, "THE SPARKS ARE STREAMING FROM THE HEARTHS")
+  expect rival(tab) == ""
+  tab.click("Today’s hotel")
+  tab.click("Start over")
+  play(tab, march(1))
+  expect tab.texts(css(".award b")) == ["Gold stamp."]
+  expect rival(tab) == "Your friend lasted 8 days. You beat your friend by 8 days!"
+}
+
+test "case 6: a challenge for a date that isn't open isn't kept for later"
+    with Clock = clock_at("2027-02-27T09:00:00Z") {
+  set_time_limit(120s)
+  tab = open_page_in("Europe/London", address: eight_days)
+  expect tab.is_visible("That link’s hotel isn’t open.")
+  expect tab.address() == strangers and rival(tab) == ""
+  look_away(tab, 48h)
+  tab.click("Today’s hotel")
+  expect tab.address() == "/?date=2027-03-01" and rival(tab) == ""
+}
+
+test "opening a challenge at a closed hotel leaves the ledger and the guest book as they were" {
+  set_time_limit(120s)
+  tab = open_page(address: "/?date=2027-03-01")
+  season = hasty(march(1))
+  finish(tab, first_of_march, season)
+  before = ["ledger", "guest_book"].map(key => tab.stored(:local, key))
+  tab.visit("/?date=2027-03-01&challenge={challenge_code.write(march(1), first_of_march)}")
+  expect rival(tab) == "Your friend lasted 16 days. You fell short by {16 - season.day()} days."
+  expect tab.texts(css(".award b")) == ["Plain stamp."]
+  tab.visit(five_days)
+  expect ["ledger", "guest_book"].map(key => tab.stored(:local, key)) == before
+}
+
+test "tabs share their challenges, and each shows only its own hotel's" {
+  set_time_limit(120s)
+  tab = open_page(address: brides)
+  tab.click("Hint")
+  other = open_page(address: five_days)
+  expect rival(tab) == "" and tab.has_text(css(".note"), "a way to day 17.")
+  _ = open_page(address: nineteen_days)
+  expect rival(tab) == "Your friend lasted 19 days." and figures(tab) == ["Day 1", "Record 19"]
+  expect rival(other) == "Your friend lasted 5 days."
+}
+
+test "a frozen tab hears of a challenge at its next move" {
+  set_time_limit(120s)
+  (tab, elsewhere) = (open_page(), open_page(address: five_days, browser: "elsewhere"))
+  tab.store(:local, "challenges", elsewhere.stored(:local, "challenges"), is_heard: false)
+  tab.click("Melt S, letter 1 of SPLAYS")
+  expect rival(tab) == "Your friend lasted 5 days." and figures(tab) == ["Day 2", "Record 12"]
+}
+
+test "a challenge shows even if it can't be saved" {
+  set_time_limit(120s)
+  tab = open_page()
+  tab.set_storage_full(true)
+  tab.visit(five_days)
+  tab.click("Melt S, letter 1 of SPLAYS")
+  expect rival(tab) == "Your friend lasted 5 days."
+}
+
+test "the longest season that 44 letters allow goes through a link" {
+  set_time_limit(180s)
+  opening = (hotels.for_sentence("{"o ".repeat(42)}go") else panic("it reads properly")).opening()
+  longest = search.longest_from(opening)
+  address = "/?sentence={"o%20".repeat(42)}go"
+  link = links.with_challenge(address, longest, none)
+  tab = open_page(address: link)
+  expect link.size <= address.size + 120 and tab.address() == address
+  expect rival(tab) == "Your friend lasted 43 days."
 }
 
 test "a link that opens no hotel leaves no challenge, even at the hotel that opens instead" {

@@ -5,9 +5,9 @@ import ./player { open_page, over_the_door }
 with test_tabs
 
 // The search finds 17 days for this sentence, and these melts last 19.
-const brides = "/?sentence=the+brides+strained+their+brands+near+the+coasts"
+pub const brides = "/?sentence=the+brides+strained+their+brands+near+the+coasts"
 
-const long_way: List<Text> = [
+pub const long_way: List<Text> = [
   "R, letter 2 of BRANDS",
   "S, letter 5 of BANDS",
   "B, letter 1 of BRIDES",
@@ -28,11 +28,11 @@ const long_way: List<Text> = [
   "the word NEAR",
 ]
 
-fn melt_all(tab: BrowserTab, pieces: [Text]) {
+pub fn melt_all(tab: BrowserTab, pieces: [Text]) {
   for piece in pieces { tab.click("Melt {piece}") }
 }
 
-fn figures(tab: BrowserTab) -> List<Text> { tab.texts(css(".today, .record")) }
+pub fn figures(tab: BrowserTab) -> List<Text> { tab.texts(css(".today, .record")) }
 
 test "the record is the player's from the melt that passes it, and Undo doesn't take it back" {
   set_time_limit(180s)
