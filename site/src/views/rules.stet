@@ -51,6 +51,19 @@ pub view Rules(on.close) {
         "Every record is a real season, which you can read on closing day. A refused melt costs "
         "nothing, and you can undo as often as you like."
       </p>
+      <h3>"Challenges"</h3>
+      <p>
+        "On closing day, "
+        <b>"Challenge a friend"</b>
+        " copies a link to that hotel with your best "
+        "there. Whoever opens it is told how long you lasted, and on their own closing day, whether "
+        "they beat you, tied or fell short."
+      </p>
+      <p>
+        "Each hotel remembers the longest challenge that you’ve opened. If your friend lasted longer "
+        "than the record, their season becomes the record, but never your best. Opening a challenge "
+        "leaves your season as it was, and isn’t help, so a stamp can still turn gold."
+      </p>
       <h3>"Today’s hotel"</h3>
       <p>
         "Every date from 1 January 2027 has its own hotel, The Wayside Inn, which is the same for "

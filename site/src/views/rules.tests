@@ -20,3 +20,11 @@ test "the rules explain the daily hotel" {
     expect tab.has_text(css(".rules"), topic)
   }
 }
+
+test "the rules explain challenges" {
+  tab = open_page()
+  tab.click("How to play")
+  for topic in ["Challenge a friend", "the longest challenge", "never your best", "isn’t help"] {
+    expect tab.has_text(css(".rules"), topic)
+  }
+}
