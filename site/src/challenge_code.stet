@@ -3,12 +3,13 @@
 // The code has the melts and not the score, since a friend's season can become the record. Each
 // melt takes two letters, and a checksum follows them. Links outlive releases, so a code that has
 // been written must always read the same.
+import codec
 import crc
 import time { Date }
 import ./hotels { most_letters }
 import ./ledger { name_of }
-import ./season { Season, replay_is_exact }
-import ./sentence { Melt, letter_count }
+import ./season { Season, letters_run_out, replay_is_exact }
+import ./sentence { Melt, letter_count, letters_in }
 
 const checksum_size = 8
 
@@ -27,10 +28,24 @@ fn digit_of(byte: u8) -> Digit? {
   }
 }
 
-// The first digit is the word's place. The second counts its letters from 1, with 0 for all of it.
+// A melt's first digit is its word's place. The second counts that word's letters from 1, and is 0
+// for the whole word.
+fn melt_at(text: [u8], i: Size) -> Melt? {
+  require 2 * i + 1 < text.size
+
+  (word, letter) = (try digit_of(text[2 * i]), try digit_of(text[2 * i + 1]))
+  if letter == 0 { :word(word) } else { :letter(word, letter - 1) }
+}
+
 fn write_melts(melts: [Melt]) -> Text {
+  require melts.all(melt => is_within(melt, 44))
+  claim result.size == 2 * melts.size
+  claim every i, melt in melts { melt_at(result, i) == melt }
+
   var text = ""
-  for melt in melts {
+  for done, melt in melts {
+    invariant text.size == 2 * done and every i in 0..done { melt_at(text, i) == melts[i] }
+
     text.push(symbol(melt.word_index()))
     text.push(symbol(if melt is :letter(_, at) { at + 1 } else { 0 }))
   }
@@ -39,33 +54,88 @@ fn write_melts(melts: [Melt]) -> Text {
 }
 
 fn read_melts(text: [u8]) -> List<Melt>? {
-  var melts = List<Melt>()
-  for i in 0..text.size / 2 {
-    (word, letter) = (try digit_of(text[2 * i]), try digit_of(text[2 * i + 1]))
-    melts.push(if letter == 0 { :word(word) } else { :letter(word, letter - 1) })
+  claim match result {
+    some(melts) => melts.size == text.size / 2
+      and every i, melt in melts { melt_at(text, i) == melt }
+    none => any i in 0..text.size / 2 { melt_at(text, i) is none }
   }
 
+  var melts = List<Melt>()
+  for i in 0..text.size / 2 { melts.push(try melt_at(text, i)) }
+
   melts
+}
+
+fn is_within(melt: Melt, letters: Int) -> Bool {
+  match melt {
+    :letter(word, at) => word < letters and at < letters
+    :word(word) => word < letters
+  }
+}
+
+// A season from a sentence that fits over the door has few melts, and each has digits.
+proof fn melts_are_few_and_small(season: Season) {
+  require letters_in(season.lines[0]) <= 44
+  claim season.melts.size <= 44
+  claim every i, melt in season.melts { is_within(melt, 44) } by {
+    letters_run_out(season, i)
+    prove melt.fits(season.lines[i])
+    prove season.lines[i].size <= letters_in(season.lines[i])
+    prove season.lines[i][melt.word_index()].size <= letters_in(season.lines[i])
+  }
+
+  letters_run_out(season, season.melts.size)
 }
 
 // Without this, a link that was cut short would give a lower score, and the same melts could be
 // shown at another hotel that happens to allow them.
 fn checksum(hotel_name: Str, melts: [u8]) -> Text {
-  Int(crc.crc32(crc.crc32(0, hotel_name), melts)).hex(checksum_size)
+  claim result.size == checksum_size
+
+  var bytes = List<u8>()
+  bytes.put_be32(crc.crc32(crc.crc32(0, hotel_name), melts))
+  codec.hex(bytes)
+}
+
+spec fn is_code_for(code: [u8], season: Season, date: Date?) -> Bool {
+  end = 2 * season.melts.size
+  code.size == end + checksum_size
+    and every i, melt in season.melts { melt_at(code[..end], i) == melt }
+    and code[end..] == checksum(name_of(season, date: date), code[..end]).bytes
 }
 
 pub fn write(season: Season, date: Date?) -> Text {
   require letter_count(season.lines[0]) <= most_letters
+  claim is_code_for(result, season, date)
+  claim result.size <= 2 * 44 + checksum_size
 
+  proof melts_are_few_and_small(season)
   melts = write_melts(season.melts)
   melts + checksum(name_of(season, date: date), melts)
 }
 
 // The season that this code was written for, if that was at this hotel.
 pub fn read(code: Str, opening: Season, date: Date?) -> Season? {
-  require letter_count(opening.lines[0]) <= most_letters
+  require opening.day() == 1
+  claim if result is some(season) {
+    season.continues(opening) and is_code_for(code, season, date)
+  }
 
-  if code.size < checksum_size { return none }
-  season = opening.after(try read_melts(code.bytes[..code.size - checksum_size]))
-  if write(season, date) == code { season } else { none }
+  // No season's code is turned away, and the friend gets the very season that was sent.
+  claim every sent: Season {
+    if sent.opens_like(opening) and is_code_for(code, sent, date) { result == sent }
+  } by {
+    if sent.opens_like(opening) and is_code_for(code, sent, date) {
+      prove read_melts(code.bytes[..code.size - checksum_size]) == sent.melts
+      replay_is_exact(opening, sent)
+    }
+  }
+
+  end = code.size - checksum_size
+  if end < 0 or end % 2 != 0 { return none }
+  (text, sum) = (code.bytes[..end], code.bytes[end..])
+  if sum != checksum(name_of(opening, date: date), text).bytes { return none }
+  melts = try read_melts(text)
+  season = opening.after(melts)
+  if season.melts == melts { season } else { none }
 }

@@ -3,7 +3,7 @@
 // Only this file can make or change a Season, so whatever holds one holds a real sequence of melts.
 // That's why the player's game, their best and the advertised record are all Seasons.
 import ./judge { Fault, find_fault, reads_properly }
-import ./sentence { Melt, Sentence, Word, is_one_melt, melted }
+import ./sentence { Melt, Sentence, Word, is_one_melt, letters_in, melted }
 import ./weather { Forecast, Weather }
 
 pub type Refusal = not_there | shaded | unreadable(Fault)
@@ -179,6 +179,14 @@ proof fn same_melts_leave_same_lines(one: Season, other: Season, from: Size, to:
   claim every i in from..=to { one.lines[i] == other.lines[i] }
 
   if to > from { same_melts_leave_same_lines(one, other, from, to - 1) }
+}
+
+// Each day costs a letter at least, so a season has no more melts than it began with letters.
+pub proof fn letters_run_out(season: Season, days: Size) {
+  require days <= season.melts.size
+  claim letters_in(season.lines[days]) + days <= letters_in(season.lines[0])
+
+  if days > 0 { letters_run_out(season, days - 1) }
 }
 
 pub fn allowed_melts(sentence: [Word], weather: Weather) -> List<Melt> {

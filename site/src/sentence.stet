@@ -43,6 +43,9 @@ pub fn Melt.span(self, sentence: [Word]) -> (Int, Int) {
 
 pub fn letter_count(sentence: [Word]) -> Int { sentence.sum(word => word.size) }
 
+// The same count for proofs, where it can't overflow.
+pub spec fn letters_in(sentence: [Word]) -> Int { sentence.sum(word => word.size) }
+
 spec fn letters_of(sentence: [Word]) -> [Letter] { sentence.flat_map(word => word) }
 
 // The brief's rule: one whole word has gone, or one letter has, and the rest is as it was.
