@@ -43,9 +43,7 @@ fn write_melts(melts: [Melt]) -> Text {
   claim every i, melt in melts { melt_at(result, i) == melt }
 
   var text = ""
-  for done, melt in melts {
-    invariant text.size == 2 * done and every i in 0..done { melt_at(text, i) == melts[i] }
-
+  for melt in melts {
     text.push(symbol(melt.word_index()))
     text.push(symbol(if melt is :letter(_, at) { at + 1 } else { 0 }))
   }
@@ -79,9 +77,7 @@ proof fn melts_are_few_and_small(season: Season) {
   claim season.melts.size <= 44
   claim every i, melt in season.melts { is_within(melt, 44) } by {
     letters_run_out(season, i)
-    prove melt.fits(season.lines[i])
     prove season.lines[i].size <= letters_in(season.lines[i])
-    prove season.lines[i][melt.word_index()].size <= letters_in(season.lines[i])
   }
 
   letters_run_out(season, season.melts.size)

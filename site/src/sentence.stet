@@ -147,7 +147,7 @@ proof fn joining_spaces(spellings: [Text], sentence: [Word]) {
 pub proof fn text_tells_sentences_apart(one: [Word], other: [Word]) {
   claim if spaced(one) == spaced(other) { one == other }
 
-  spaces_part_the_words(one)
+  spaces_part_the_words(one)    // A sentence's text splits back into its words.
   spaces_part_the_words(other)  // So the same text splits into the words of both.
 }
 
