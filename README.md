@@ -109,13 +109,13 @@ Where the ticket is silent, these were decided:
 These hold for every sentence and forecast, in calls that return. "Reads properly" means that the vocabulary and grammar accept it. The proofs stop at the page's values, and none says what a view or the canvas shows.
 
 - A melt takes exactly one letter or one word, and the other letters keep their order (`sentence.stet`).
-- In any season, every sentence reads properly, and follows from the one before by one melt that the day's weather allowed. The game, a saved best and a hotel's record are all values of that type, and each counts one day more than it has melts (`season.stet`).
+- In any season, every sentence reads properly, and follows from the one before by one melt that the day's weather allowed. The game, a saved best, a friend's challenge and a hotel's record are all values of that type, and each counts one day more than it has melts (`season.stet`).
 - A melt is accepted exactly when it's allowed, and a refused one leaves the season as it was. A season is over exactly when no melt is allowed.
 - The sun reaches just the nearer half of the words, and clouds let any word melt. A forecast's days come in order, and repeat (`weather.stet`).
 - A refusal blames the shade exactly when the piece is in the shade. Otherwise it gives the fault in the sentence that would be left (`season.stet`).
 - If a sentence has an unknown word, its fault is the first of those. If not, it's the word at which the last way to read it gave out, or its unfinished end. The message begins by naming that word or place, unless no word is left at all. Where the grammar fails at a word that comes more than once, it gives the word's number (`judge.stet`, `explanation.stet`, `sentence.stet`).
 - The poem is every sentence of the season, letter for letter and in order, with only capitals changed and a comma or a full stop added. So is its copy, under the heading. The part that's picked out in each line is the very letter or word that melted (`poem.stet`).
-- The record is the longer of the search's season and your best, or the search's on a tie. It has the same opening sentence and forecast as the season that's being played, and is never shorter than it. The best follows each melt, and Undo and Start over leave it alone (`hotels.stet`, `stay.stet`).
+- The record is a friend's season exactly while that's longer than both the search's and your best. Otherwise it's the longer of those two, or the search's on a tie. It has the same opening sentence and forecast as the season that's being played, and is never shorter than it. The best follows each melt, and Undo and Start over leave it alone (`hotels.stet`, `stay.stet`).
 - The desk's refusal is about today's sentence. A hint is an allowed melt, from which a real season reaches the day that it names. Where the record had today's sentence on the same day and went on, a hint is given, and it names the record's last day or a later one (`stay.stet`).
 - Saved melts are played in order, up to the first that the rules forbid. A season that's noted in the ledger comes back exactly, that hotel's best becomes the longer of the two, and no other hotel's season or best changes. That holds between two dates, or a date and a carved hotel, that share a sentence. It supposes that a hotel always comes with the same forecast (`season.stet`, `ledger.stet`).
 - A typed sentence is turned away only for a reason that's true of its words, and otherwise its hotel opens under just those words. A link is objected to exactly when it has words and would be turned away, and for the same reason. Reading the words from the text is only tested (`hotels.stet`).
@@ -123,6 +123,8 @@ These hold for every sentence and forecast, in calls that return. "Reads properl
 - A link with a date opens that date's hotel exactly when it's from 2027 through tomorrow, whatever sentence comes with it. Otherwise the objection gives the true reason. A link with an empty date goes by its sentence (`links.stet`).
 - A melt that's noted in the guest book earns a stamp exactly when its hotel is closed and has today's date. The stamp is gold exactly when it was already, or the season is as long as the record and no help was noted there. No other date's stamp changes (`guest_book.stet`).
 - Nothing that the guest book can do loses a stamp, lowers one or forgets help, whatever date it's told. The streak is the whole run of stamped dates that ends today, or yesterday if today has none. Reading the clock, and telling the book of each closing melt, Hint and "Reveal the record", are only tested (`guest_book.stet`).
+- Any season from a sentence of up to 44 letters has a code, which adds at most 120 characters to an address, and gives back that very season at its own hotel. A code gives a season only if it holds just that season's melts, with the checksum for that hotel. That the checksum catches a damaged or moved link is only tested (`challenge_code.stet`, `links.stet`).
+- Noting a challenge leaves its hotel with the longer of its two, or the earlier on a tie, and changes no other hotel's, even one with the same sentence. A hotel opens with its own challenge, and with the season and best that the ledger has, whatever challenges there are (`challenges.stet`, `stay.stet`).
 
 ## What's only tested
 
@@ -134,7 +136,8 @@ These hold for every sentence and forecast, in calls that return. "Reads properl
 - That each of the almanac's hotels meets the rules above, by trying them all, and that no release changes what a date gives. That its sentences are natural English was only judged by reading them.
 - That the page follows the device's date, in three time zones and across midnight.
 - That nothing panics, and that the door's pieces and shade agree with the rules, on random ways through the built-in hotels.
-- That the page saves its ledger and guest book and reads them back, with two tabs too, and links. A browser has no lock on its storage, so if two tabs save within a few milliseconds, one change may be lost.
+- That a challenge's link has your best and opens its hotel, that opening it leaves the ledger and the guest book as they were, and that a link that opens no hotel leaves no challenge. That the links which this release wrote still open. A browser's refusal to copy a link is tested with a stand-in for the clipboard.
+- That the page saves its ledger, guest book and challenges and reads them back, with two tabs too, and links. A browser has no lock on its storage, so if two tabs save within a few milliseconds, one change may be lost.
 - All that the page shows. Page tests read back its figures, messages and poems, which word a refusal marks, and some of the canvas's pixels. They look for rays at every shaded letter of a few sentences, at a phone's width and a desktop's, and follow one ray out of the shade.
 - Which notes are played, that none is while the page is muted, and that Mute tells the speaker to cut off the rest. The compiler checks that every note goes through the one function that obeys Mute.
 - Reduced motion. The canvas is checked by its pixels, but the poem's animations only by reading the style sheet.
@@ -147,9 +150,11 @@ Most of the scenery has only been looked at. The tests of sound stop at the spea
 
 ## The code
 
-It's all in site/src. The rules are the files at its top, apart from `app`, `game`, `keys`, `sound`, `speaker` and `today`, which hold the page's state. words/ has the word lists, scene/ lays out and draws the picture, and views/ has the markup.
+It's all in site/src. The rules are the files at its top, apart from `app`, `copier`, `game`, `keys`, `sound`, `speaker` and `today`, which hold the page's state. words/ has the word lists, scene/ lays out and draws the picture, and views/ has the markup.
 
 almanac.txt has the daily hotels: 385 sentences, each with its week. The dates go through it in order and then start again, so a puzzle comes back after 385 dates. Never add, move or change a line, since that changes what a date gives.
+
+challenge_code.stet has the form of a challenge in a link. People keep links, so a code that has been written must always read the same.
 
 promised/ has the words and the grammar as they were released, for the tests to hold later releases to. When you release a new word or shape, add it there too, and never take one out. Don't build a new hotel on a sentence that could already be carved unless it keeps the carved weather, since players may have seasons there.
 
