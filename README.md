@@ -123,7 +123,7 @@ These hold for every sentence and forecast, in calls that return. "Reads properl
 - A link with a date opens that date's hotel exactly when it's from 2027 through tomorrow, whatever sentence comes with it. Otherwise the objection gives the true reason. A link with an empty date goes by its sentence (`links.stet`).
 - A melt that's noted in the guest book earns a stamp exactly when its hotel is closed and has today's date. The stamp is gold exactly when it was already, or the season is as long as the record and no help was noted there. No other date's stamp changes (`guest_book.stet`).
 - Nothing that the guest book can do loses a stamp, lowers one or forgets help, whatever date it's told. The streak is the whole run of stamped dates that ends today, or yesterday if today has none. Reading the clock, and telling the book of each closing melt, Hint and "Reveal the record", are only tested (`guest_book.stet`).
-- Any season from a sentence of up to 44 letters has a code, which adds at most 120 characters to an address, and gives back that very season at its own hotel. A code gives a season only if it holds just that season's melts, with the checksum for that hotel. That the checksum catches a damaged or moved link is only tested (`challenge_code.stet`, `links.stet`).
+- The code for any season from a sentence of up to 44 letters adds at most 120 characters to an address, and gives back that very season at its own hotel. A code gives a season only if it holds just that season's melts, with the checksum for that hotel. That the checksum catches a damaged or moved link is only tested (`challenge_code.stet`, `links.stet`).
 - Noting a challenge leaves its hotel with the longer of its two, or the earlier on a tie, and changes no other hotel's, even one with the same sentence. A hotel opens with its own challenge, and with the season and best that the ledger has, whatever challenges there are (`challenges.stet`, `stay.stet`).
 
 ## What's only tested
