@@ -106,25 +106,62 @@ Where the ticket is silent, these were decided:
 
 ## What's proved
 
-These hold for every sentence and forecast, in calls that return. "Reads properly" means that the vocabulary and grammar accept it. The proofs stop at the page's values, and none says what a view or the canvas shows.
+These rules are proved for every sentence and forecast. "Reads properly" means that the built-in vocabulary and grammar accept it. The rules share three limits:
 
-- A melt takes exactly one letter or one word, and the other letters keep their order (`sentence.stet`).
-- In any season, every sentence reads properly, and follows from the one before by one melt that the day's weather allowed. The game, a saved best, a friend's challenge and a hotel's record are all values of that type, and each counts one day more than it has melts (`season.stet`).
-- A melt is accepted exactly when it's allowed, and a refused one leaves the season as it was. A season is over exactly when no melt is allowed.
-- The sun reaches just the nearer half of the words, and clouds let any word melt. A forecast's days come in order, and repeat (`weather.stet`).
-- A refusal blames the shade exactly when the piece is in the shade. Otherwise it gives the fault in the sentence that would be left (`season.stet`).
-- If a sentence has an unknown word, its fault is the first of those. If not, it's the word at which the last way to read it gave out, or its unfinished end. The message begins by naming that word or place, unless no word is left at all. Where the grammar fails at a word that comes more than once, it gives the word's number (`judge.stet`, `explanation.stet`, `sentence.stet`).
-- The poem is every sentence of the season, letter for letter and in order, with only capitals changed and a comma or a full stop added. So is its copy, under the heading. The part that's picked out in each line is the very letter or word that melted (`poem.stet`).
-- The record is a friend's season exactly while that's longer than both the search's and your best. Otherwise it's the longer of those two, or the search's on a tie. It has the same opening sentence and forecast as the season that's being played, and is never shorter than it. The best follows each melt, and Undo and Start over leave it alone (`hotels.stet`, `stay.stet`).
-- The desk's refusal is about today's sentence. A hint is an allowed melt, from which a real season reaches the day that it names. Where the record had today's sentence on the same day and went on, a hint is given, and it names the record's last day or a later one (`stay.stet`).
-- Saved melts are played in order, up to the first that the rules forbid. A season that's noted in the ledger comes back exactly, that hotel's best becomes the longer of the two, and no other hotel's season or best changes. That holds between two dates, or a date and a carved hotel, that share a sentence. It supposes that a hotel always comes with the same forecast (`season.stet`, `ledger.stet`).
-- A typed sentence is turned away only for a reason that's true of its words, and otherwise its hotel opens under just those words. A link is objected to exactly when it has words and would be turned away, and for the same reason. Reading the words from the text is only tested (`hotels.stet`).
-- A date's hotel has the almanac's sentence and weather for that date, and a typed sentence never opens a date's hotel. What the almanac holds is only tested (`hotels.stet`).
-- A link with a date opens that date's hotel exactly when it's from 2027 through tomorrow, whatever sentence comes with it. Otherwise the objection gives the true reason. A link with an empty date goes by its sentence (`links.stet`).
-- A melt that's noted in the guest book earns a stamp exactly when its hotel is closed and has today's date. The stamp is gold exactly when it was already, or the season is as long as the record and no help was noted there. No other date's stamp changes (`guest_book.stet`).
-- Nothing that the guest book can do loses a stamp, lowers one or forgets help, whatever date it's told. The streak is the whole run of stamped dates that ends today, or yesterday if today has none. Reading the clock, and telling the book of each closing melt, Hint and "Reveal the record", are only tested (`guest_book.stet`).
-- The code for any season from a sentence of up to 44 letters adds at most 120 characters to an address, and gives back that very season at its own hotel. A code gives a season only if it holds just that season's melts, with the checksum for that hotel. That the checksum catches a damaged or moved link is only tested (`challenge_code.stet`, `links.stet`).
-- Noting a challenge leaves its hotel with the longer of its two, or the earlier on a tie, and changes no other hotel's, even one with the same sentence. A hotel opens with its own challenge, and with the season and best that the ledger has, whatever challenges there are (`challenges.stet`, `stay.stet`).
+- The page's use of them is only tested. That includes what each button does, all that's shown, reading the address and the clock, and saving in the browser.
+- They say nothing if the code panics or never finishes.
+- Those about saved seasons and challenges suppose that a hotel's forecast never changes.
+
+Melting (`sentence.stet`, `season.stet`, `weather.stet`):
+
+- A melt takes exactly one letter or one word, and the other letters keep their order.
+- A melt is accepted exactly when the weather allows it and what's left reads properly. A refused melt leaves the season as it was. The hotel closes exactly when no melt is allowed.
+- Your season, your best, a friend's challenge and the record are always real sequences of such melts. Each scores one day more than it has melts.
+- The sun reaches just the nearer half of the words, with any middle word. Clouds let any word melt. A forecast's days come in order, and repeat.
+
+Refusals (`season.stet`, `judge.stet`, `explanation.stet`, `sentence.stet`, `stay.stet`):
+
+- A refusal is about today's sentence. It blames the shade exactly when the letter or word is in the shade.
+- Otherwise it's about the sentence that would be left. It names the first unknown word. If all are known, it names the first word that the grammar can't go on with, or the end if the sentence is unfinished. If no word would be left, it names none.
+- Where the grammar fails at a word that comes more than once, the refusal gives the word's number.
+
+The poem (`poem.stet`):
+
+- The poem and its copy have every sentence of the season, letter for letter and in order. Only capitals are changed, and a comma or a full stop is added.
+- The part that's picked out in each line is the very letter or word that melted.
+
+Records and hints (`hotels.stet`, `stay.stet`):
+
+- The record is the longest of the search's season, your best and a friend's challenge. On a tie, they come in that order. It has the same opening sentence and forecast as your season, and is never shorter.
+- Your best grows whenever your season passes it. Undo and Start over leave it alone.
+- A hint is an allowed melt, from which a real season reaches the day that it names. A longer season may exist.
+- If the record had today's sentence on the same day and went on, there's always a hint, and it sees at least as far as the record.
+
+Saved seasons (`season.stet`, `ledger.stet`):
+
+- Saved melts are played again in order, up to the first that the rules forbid.
+- Keeping a season gives that very season back, and makes it your best there if it's longer. No other hotel's season or best changes, even one with the same sentence.
+
+Carving and links (`hotels.stet`, `links.stet`):
+
+- A typed sentence is turned away only for a reason that's true of its words. Otherwise a hotel opens under just those words, and it's never a date's hotel. Splitting the text into words is only tested.
+- A link's sentence is turned away just as a typed one is, and for the same reason. If it has no words, there's no message.
+- A link with a date opens that date's hotel exactly when it's from 2027 through tomorrow, whatever sentence comes with it. Otherwise it's refused for the true reason. An empty date is ignored.
+- A date's sentence and weather depend on nothing but the date. Which ones it gets is only tested.
+
+Stamps (`guest_book.stet`):
+
+- A melt earns a stamp exactly when it closes a hotel on that hotel's own date. No other date's stamp changes.
+- The stamp is gold exactly when it was already, or the season is as long as the record and you had no help there. That Hint and "Reveal the record" count as help, and nothing else does, is only tested.
+- No play and no change of date loses a stamp, lowers one or forgets help.
+- The streak is the whole run of stamped dates that ends today, or yesterday if today has no stamp. Counting back from one date to the one before is only tested.
+
+Challenges (`challenge_code.stet`, `links.stet`, `challenges.stet`, `stay.stet`):
+
+- A challenge adds at most 120 characters to the hotel's address, for any sentence of up to 44 letters.
+- A season's code gives back that very season at its own hotel. A code is accepted only if its melts are allowed and its checksum matches that hotel. That the checksum catches a damaged or moved link is only tested.
+- Each hotel keeps its longest challenge, or the earlier on a tie. No other hotel's changes, even one with the same sentence.
+- A hotel opens with its own challenge, and with your season and best as you left them, whatever challenges there are.
 
 ## What's only tested
 
@@ -137,7 +174,7 @@ These hold for every sentence and forecast, in calls that return. "Reads properl
 - That the page follows the device's date, in three time zones and across midnight.
 - That nothing panics, and that the door's pieces and shade agree with the rules, on random ways through the built-in hotels.
 - That a challenge's link has your best and opens its hotel, that opening it leaves the ledger and the guest book as they were, and that a link that opens no hotel leaves no challenge. That the links which this release wrote still open. A browser's refusal to copy a link is tested with a stand-in for the clipboard.
-- That the page saves its ledger, guest book and challenges and reads them back, with two tabs too, and links. A browser has no lock on its storage, so if two tabs save within a few milliseconds, one change may be lost.
+- That the page saves its ledger, guest book and challenges and reads them back, with two tabs too, and links. A browser has no lock on its storage, so if two tabs save within a few milliseconds, one change may be lost. If the browser refuses to save, play goes on with no warning, and is lost at a reload.
 - All that the page shows. Page tests read back its figures, messages and poems, which word a refusal marks, and some of the canvas's pixels. They look for rays at every shaded letter of a few sentences, at a phone's width and a desktop's, and follow one ray out of the shade.
 - Which notes are played, that none is while the page is muted, and that Mute tells the speaker to cut off the rest. The compiler checks that every note goes through the one function that obeys Mute.
 - Reduced motion. The canvas is checked by its pixels, but the poem's animations only by reading the style sheet.
