@@ -153,7 +153,7 @@ test "hints and closing day go by a friend's record, until the player equals it"
   expect rival(tab) == "Your friend lasted 19 days. You tied with your friend."
 }
 
-const short_way: List<Text> = [
+pub const short_way: List<Text> = [
   "the word THE (word 1)",
   "the word STREAMING",
   "the word FROM",

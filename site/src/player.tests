@@ -1,7 +1,7 @@
 // Steps that the page's tests share.
 import clock { FakeClock }
 import json
-import test_tabs { BrowserTab, css, open_blank_tab, open_tab, wait }
+import test_tabs { BoundingBox, BrowserTab, css, open_blank_tab, open_tab, wait }
 import time { Date }
 import ./hotels
 import ./ledger { Ledger }
@@ -93,4 +93,22 @@ pub fn finish(tab: BrowserTab, date: Date, season: Season) {
   ledger.note(season.back_to(last + 1), date: date)
   tab.store(:local, "ledger", json.encode(ledger))
   click_piece(tab, season.lines[last], season.melts[last])
+}
+
+pub fn open_touch_screen(address: Str, width: Int, height: Int) -> BrowserTab {
+  tab = open_blank_tab()
+  tab.set_time_zone("Europe/London")
+  tab.add_touch_screen()
+  tab.resize(width, height)
+  tab.visit(address)
+  tab.set_frame_rate(2)
+  tab
+}
+
+// Taps the middle of a part of the window, whatever is there by now.
+pub fn tap_where(tab: BrowserTab, place: BoundingBox) {
+  whole = tab.bounding_box(css("html"))
+  (x, y) = (place.x + place.width / 2.0, place.y + place.height / 2.0)
+  tab.finger_down(css("html"), x - whole.x, y - whole.y)
+  tab.finger_up()
 }
