@@ -163,7 +163,7 @@ pub const short_way: List<Text> = [
   "P, letter 1 of PARKS",
 ]
 
-const eight_days = "/?date=2027-03-01&challenge=aacacacaceabab3c1f2178"
+pub const eight_days = "/?date=2027-03-01&challenge=aacacacaceabab3c1f2178"
 
 test "case 5: a date's challenge leaves the season alone, and its stamp can still be gold" {
   set_time_limit(180s)

@@ -1,7 +1,7 @@
 // A tap that's aimed at something else never takes help.
-import test_tabs { BrowserTab, css, wait }
-import ./friend { short_way }
-import ./player { open_touch_screen, tap_where }
+import test_tabs { BoundingBox, BrowserTab, css, wait }
+import ./friend { eight_days, short_way }
+import ./player { open_page, open_touch_screen, tap_where }
 import ./record { melt_all }
 
 with test_tabs
@@ -56,4 +56,50 @@ test "a tap on Hint itself, just after Undo, is help" {
   tab.tap("Hint")
   expect tab.has_text(css(".note"), "Try P, letter 1 of PARKS.")
   expect stamp_after(tab, sixteen_days) == "Plain stamp."
+}
+
+// A browser gives a tap that lands on no button to one that's this near.
+const fingers_reach = 16.0
+
+fn gap_across(one: BoundingBox, other: BoundingBox) -> F64 {
+  max(one.x - (other.x + other.width), other.x - (one.x + one.width))
+}
+
+// The desk's text and the page's scrolling move its buttons up and down, so only a gap across
+// counts.
+test "at any width, Hint is out of reach of every place that Undo or Start over can have" {
+  set_time_limit(180s)
+  tab = if each(true, false) {
+    open_touch_screen(march_hotel, 390, 844)
+  } else {
+    open_page(address: eight_days)
+  }
+
+  var hints = Map<Int, List<BoundingBox>>(), ways_back = Map<Int, List<BoundingBox>>()
+  for day in 1..=8 {
+    if day > 1 { tab.click("Melt {short_way[day - 2]}") }
+    if day == 4 { tab.click("Hint") }
+    if day is not (1 | 4 | 7 | 8) { continue }
+    for width in [280, 320, 360, 390, 412, 480, 667, 760, 761, 844, 1050, 1051, 1280, 1920] {
+      tab.resize(width, 800)
+      if day < 8 {
+        hints.get_or_insert(width, []).push(tab.bounding_box("Hint"))
+      }
+
+      for button in ["Undo", "Start over"] {
+        ways_back.get_or_insert(width, []).push(tab.bounding_box(button))
+      }
+    }
+  }
+
+  expect tab.is_visible("Next hotel")
+  var crowded = List<Int>()
+  for width, places in hints {
+    others = ways_back.get(width) else panic("both were measured")
+    if places.any(hint => others.any(it => gap_across(hint, it) <= fingers_reach)) {
+      crowded.push(width)
+    }
+  }
+
+  expect crowded == []
 }
