@@ -49,6 +49,16 @@ Where the brief is silent, these were decided:
 - Mute silences every sound, even a chime that has begun.
 - Tabs at the same hotel play one season. A tab that was frozen catches up at its first move, in place of making it.
 
+### Taps and small screens
+
+These must always hold:
+
+- A tap that's aimed at Undo, Start over or the ice never counts as help, and a hint or the record's poem is never shown without counting.
+
+The rest:
+
+- Hint never comes where Undo or Start over was, or within a finger's reach of there. So on a phone, its place is empty on closing day.
+
 ### The Wayside Inn
 
 These must always hold:

@@ -163,6 +163,9 @@ main:has(.rival) { --around-picture: 288px }
 .note strong { color: var(--sun) }
 .note b { color: white; font-weight: 500 }
 
+/* A browser gives a near miss to the nearest button, and a hint can't be taken back. */
+.desk .hint { margin-right: 14px }
+
 /* Closing day. The poem lies over the right of the picture, and a long one runs on below it. */
 
 .hotel { display: grid; grid-template: auto auto auto 1fr / minmax(0, 60fr) minmax(0, 40fr) }
@@ -299,8 +302,14 @@ button.ghost:hover { background: var(--edge) }
   .dateline { font-size: .85rem }
   .desk { flex-wrap: wrap; margin-top: 8px; padding: 12px }
   .desk [role=status] { flex-basis: 100% }
-  .desk .row { flex: 1; gap: 6px }
-  .desk button { flex: auto; padding: 0 8px }
+
+  /* Hint has the first column, which Undo and Start over stay out of even when Hint has gone. */
+  .desk .row { display: grid; flex: 1; grid-template-columns: repeat(2, minmax(0, 4fr)) minmax(0, 5fr); gap: 6px }
+  .desk .undo { grid-column: 2 }
+  .desk .challenge { grid-column: span 2 }
+  .desk .end { margin: 0 }
+  .desk button { gap: 4px; padding: 0 4px; white-space: normal }
+
   .line { font-size: 1rem }
   .note, .rival { font-size: .92rem }
   .calendar { align-items: start; gap: 6px }

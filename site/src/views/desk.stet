@@ -28,16 +28,16 @@ pub view Desk() {
     </div>
     <div class="row">
       if not game.is_closed {
-        <button on.click={game.ask_for_hint()}><Icon name={icons.concierge_bell}/>"Hint"</button>
+        <button class="hint" on.click={game.ask_for_hint()}><Icon name={icons.concierge_bell}/>"Hint"</button>
       }
-      <button disabled={game.season.day() == 1} on.click={game.undo()}>
+      <button class="undo" disabled={game.season.day() == 1} on.click={game.undo()}>
         <Icon name={icons.undo_2}/>"Undo"
       </button>
       <button disabled={game.season.day() == 1} on.click={game.start_over()}>
         <Icon name={icons.snowflake}/>"Start over"
       </button>
       if game.is_closed {
-        <button on.click={game.copy_challenge()}>
+        <button class="challenge" on.click={game.copy_challenge()}>
           <Icon name={icons.swords}/>"Challenge a friend"
         </button>
         <button class="primary end" on.click={game.visit_next()}>
