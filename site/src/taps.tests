@@ -1,7 +1,7 @@
 // A tap that's aimed at something else never takes help.
 import test_tabs { BoundingBox, BrowserTab, css, wait }
 import ./friend { eight_days, short_way }
-import ./player { open_page, open_touch_screen, tap_where }
+import ./player { clock_at, open_page, open_touch_screen, tap_where }
 import ./record { melt_all }
 
 with test_tabs
@@ -102,4 +102,49 @@ test "at any width, Hint is out of reach of every place that Undo or Start over 
   }
 
   expect crowded == []
+}
+
+const new_years_hotel = "/?date=2027-01-01"
+
+const twelve_days: List<Text> = [
+  "B, letter 3 of TABLES",
+  "T, letter 1 of TALES",
+  "B, letter 1 of BRING",
+  "D, letter 4 of CARDS",
+  "the word THE (word 6)",
+  "the word CARS",
+  "the word THE",
+  "the word AND",
+  "the word RING",
+  "S, letter 4 of ALES",
+  "the word ALE",
+]
+
+const all_but_the_last: List<Text> = ["D, letter 4 of CARDS", "the word BRING"]
+const closing_melt = "Melt S, letter 4 of CARS"
+
+test "a tap where a letter stood doesn't reveal the record, so the stamp can turn gold"
+    with Clock = clock_at("2027-01-01T09:00:00Z") {
+  set_time_limit(180s)
+  tab = open_touch_screen(new_years_hotel, 768, 1024)
+  tab.set_reduced_motion(each(false, true))
+  melt_all(tab, all_but_the_last)
+  letter = tab.bounding_box("Melt C, letter 1 of CARS")
+  tab.tap(closing_melt)
+  wait(300ms)
+  tap_where(tab, letter)
+  expect tab.count(css(".poem li")) == 4
+  expect stamp_after(tab, twelve_days) == "Gold stamp."
+}
+
+test "a tap on Reveal the record, once it can be seen, is help"
+    with Clock = clock_at("2027-01-01T09:00:00Z") {
+  set_time_limit(180s)
+  tab = open_touch_screen(new_years_hotel, 768, 1024)
+  melt_all(tab, all_but_the_last)
+  tab.tap(closing_melt)
+  wait(2s)
+  tab.tap("Reveal the record")
+  expect tab.count(css(".poem li")) == 12
+  expect stamp_after(tab, twelve_days) == "Plain stamp."
 }
