@@ -85,13 +85,17 @@ pub fn hasty(record: Season) -> Season {
   season
 }
 
-// Plays just the last melt of a date's season, and puts the others in the ledger as another tab
-// would. Each click takes about half a second.
-pub fn finish(tab: BrowserTab, date: Date, season: Season) {
+// Puts a date's season in the ledger, as another tab would.
+pub fn play_elsewhere(tab: BrowserTab, date: Date, season: Season, is_heard: Bool = true) {
   var ledger = json.decode<Ledger>(tab.stored(:local, "ledger") else "\{}")
+  ledger.note(season, date: date)
+  tab.store(:local, "ledger", json.encode(ledger), is_heard: is_heard)
+}
+
+// Plays just the last melt of a date's season here, since each click takes about half a second.
+pub fn finish(tab: BrowserTab, date: Date, season: Season) {
   last = season.melts.size - 1
-  ledger.note(season.back_to(last + 1), date: date)
-  tab.store(:local, "ledger", json.encode(ledger))
+  play_elsewhere(tab, date, season.back_to(last + 1))
   click_piece(tab, season.lines[last], season.melts[last])
 }
 

@@ -1,7 +1,11 @@
 // A tap that's aimed at something else never takes help.
+import json
 import test_tabs { BoundingBox, BrowserTab, css, wait }
 import ./friend { eight_days, short_way }
-import ./player { clock_at, open_page, open_touch_screen, tap_where }
+import ./almanac { first_date }
+import ./guest_book { GuestBook }
+import ./hotels
+import ./player { clock_at, open_page, open_touch_screen, play_elsewhere, tap_where }
 import ./record { melt_all }
 
 with test_tabs
@@ -147,4 +151,74 @@ test "a tap on Reveal the record, once it can be seen, is help"
   tab.tap("Reveal the record")
   expect tab.count(css(".poem li")) == 12
   expect stamp_after(tab, twelve_days) == "Plain stamp."
+}
+
+// The point on any piece that's nearest to the middle of a button.
+fn nearest_point(pieces: [BoundingBox], button: BoundingBox) -> BoundingBox {
+  (x, y) = (button.x + button.width / 2.0, button.y + button.height / 2.0)
+  points = pieces.map(it => BoundingBox {
+    x: x.clamp(it.x + 1.0, it.x + it.width - 1.0),
+    y: y.clamp(it.y + 1.0, it.y + it.height - 1.0),
+    width: 0.0,
+    height: 0.0,
+  })
+
+  points.min_by(it => (it.x - x).abs() + (it.y - y).abs()) else panic("there's some ice")
+}
+
+// Takes the step, and then taps the ice's old place, as near as it can to the help that's on offer.
+fn takes_help(tab: BrowserTab, help: Str, pause: Duration, step: fn()) -> Bool {
+  ice = tab.bounding_boxes(css(".pieces button"))
+  step()
+  wait(pause)
+  tap_where(tab, nearest_point(ice, tab.bounding_box(help)))
+  had_help =
+    json.decode<GuestBook>(tab.stored(:local, "guest_book") else "\{}").had_help(first_date)
+  expect had_help == (tab.count(css(".poem li")) == 12 or tab.has_text(css(".note"), "concierge"))
+  had_help
+}
+
+const four_days = hotels.opening_on(first_date).after([:letter(6, 3), :word(4), :letter(5, 3)])
+
+test "at any size, a tap on the ice takes no help for a second after the closing melt" {
+  set_time_limit(180s)
+  (width, height) = each(
+    (320, 360),
+    (390, 844),
+    (761, 360),
+    (768, 1024),
+    (820, 1180),
+    (844, 390),
+    (1280, 500),
+    (1280, 800),
+  )
+  tab = open_touch_screen(new_years_hotel, width, height)
+  for pause in [100ms, 600ms, 1s] {
+    play_elsewhere(tab, first_date, four_days.back_to(3))
+    tab.focus(closing_melt)
+    expect not takes_help(tab, "Reveal the record", pause, () => tab.tap(closing_melt))
+  }
+}
+
+test "however the hotel closes, a tap on the ice takes no help" {
+  set_time_limit(180s)
+  tab = open_touch_screen(new_years_hotel, 768, 1024)
+  play_elsewhere(tab, first_date, four_days.back_to(3))
+  wait(2s)
+  way = each("key", "another tab", "catching up")
+  expect not takes_help(tab, "Reveal the record", 600ms, () => {
+    if way != "key" {
+      play_elsewhere(tab, first_date, four_days, is_heard: way == "another tab")
+    }
+
+    if way != "another tab" { tab.press_in(closing_melt, "enter") }
+  })
+}
+
+test "a tap on the ice takes no hint when a melt ends a bad link's message, and the desk moves up" {
+  set_time_limit(180s)
+  tab = open_touch_screen(new_years_hotel, each(320, 390, 761), 1024)
+  play_elsewhere(tab, first_date, four_days.back_to(2))
+  tab.visit("/?sentence={"w".repeat(44)}")
+  expect not takes_help(tab, "Hint", 600ms, () => tab.tap("Melt the word BRING"))
 }
