@@ -58,6 +58,7 @@ These must always hold:
 The rest:
 
 - Hint never comes where Undo or Start over was, or within a finger's reach of there. So on a phone, its place is empty on closing day.
+- If a move brings Hint or "Reveal the record" to where the ice stood, it takes no taps or clicks for 1.2 seconds. Anywhere else it works at once, and keys always do.
 
 ### The Wayside Inn
 

@@ -165,6 +165,7 @@ main:has(.rival) { --around-picture: 288px }
 
 /* A browser gives a near miss to the nearest button, and a hint can't be taken back. */
 .desk .hint { margin-right: 14px }
+.untouchable { pointer-events: none }
 
 /* Closing day. The poem lies over the right of the picture, and a long one runs on below it. */
 

@@ -172,10 +172,15 @@ fn takes_help(tab: BrowserTab, help: Str, pause: Duration, step: fn()) -> Bool {
   step()
   wait(pause)
   tap_where(tab, nearest_point(ice, tab.bounding_box(help)))
-  had_help =
-    json.decode<GuestBook>(tab.stored(:local, "guest_book") else "\{}").had_help(first_date)
-  expect had_help == (tab.count(css(".poem li")) == 12 or tab.has_text(css(".note"), "concierge"))
-  had_help
+  had_help(tab)
+}
+
+// Help is on show just when it has been counted.
+fn had_help(tab: BrowserTab) -> Bool {
+  book = json.decode<GuestBook>(tab.stored(:local, "guest_book") else "\{}")
+  is_shown = tab.count(css(".poem li")) == 12 or tab.has_text(css(".note"), "The concierge")
+  expect book.had_help(first_date) == is_shown
+  is_shown
 }
 
 const four_days = hotels.opening_on(first_date).after([:letter(6, 3), :word(4), :letter(5, 3)])
@@ -221,4 +226,14 @@ test "a tap on the ice takes no hint when a melt ends a bad link's message, and 
   play_elsewhere(tab, first_date, four_days.back_to(2))
   tab.visit("/?sentence={"w".repeat(44)}")
   expect not takes_help(tab, "Hint", 600ms, () => tab.tap("Melt the word BRING"))
+}
+
+test "Reveal the record works at once by the keyboard, and by a tap where it's clear of the ice" {
+  set_time_limit(180s)
+  (width, is_by_key) = each((768, true), (390, false), (1280, false))
+  tab = open_touch_screen(new_years_hotel, width, 1024)
+  play_elsewhere(tab, first_date, four_days.back_to(3))
+  tab.tap(closing_melt)
+  if is_by_key { tab.press_in("Your poem", "right") } else { tab.tap("Reveal the record") }
+  expect had_help(tab)
 }

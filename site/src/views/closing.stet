@@ -3,6 +3,7 @@ import widgets/tabs
 import ../game
 import ./recital { CopyButton, Recital }
 import ./stamp { Award }
+import ./strays
 
 table Author | label: Str {
   player     | "Your poem"
@@ -23,6 +24,7 @@ pub view Closing() {
     <tabs.Tabs
       id="poems"
       aria-label="Poems"
+      class.untouchable={strays.untouchable.has(:record)}
       items={Author.all}
       selected={@author}
       on.select={choose(value)}

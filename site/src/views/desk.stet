@@ -8,6 +8,7 @@ import ../season { Refusal, allowed_melts }
 import ../sentence { Melt, Sentence, melted, name_word, spell }
 import ../weather { Weather }
 import ./rival { Rival }
+import ./strays
 
 table advice(weather: Weather) -> Str {
   :cloud     => "It’s cloudy, so anything may melt."
@@ -28,7 +29,7 @@ pub view Desk() {
     </div>
     <div class="row">
       if not game.is_closed {
-        <button class="hint" on.click={game.ask_for_hint()}><Icon name={icons.concierge_bell}/>"Hint"</button>
+        <button class="hint" class.untouchable={strays.untouchable.has(:hint)} on.click={game.ask_for_hint()}><Icon name={icons.concierge_bell}/>"Hint"</button>
       }
       <button class="undo" disabled={game.season.day() == 1} on.click={game.undo()}>
         <Icon name={icons.undo_2}/>"Undo"

@@ -1,5 +1,6 @@
 // The canvas, and over it an unseen button for each piece of ice.
 import browser
+import page { Rect }
 import widgets/list_keys
 import ../almanac { in_words }
 import ../game
@@ -32,6 +33,18 @@ task follow_window {
   loop {
     await Window.wait_for(["resize"])
     @is_narrow = Window.matches_media(narrow_query)
+  }
+}
+
+// The panel that holds the ice while the hotel is open, in pixels from the window's corner.
+pub fn ice_in_window() -> Rect? {
+  door = try page.rect(".door")
+  (panel, scale) = (@stage.panel, door.width / @stage.width)
+  Rect {
+    x: door.x + panel.x * scale,
+    y: door.y + panel.y * scale,
+    width: panel.width * scale,
+    height: panel.height * scale,
   }
 }
 
