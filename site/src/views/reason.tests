@@ -1,6 +1,9 @@
-import test_tabs { BoundingBox, BrowserTab, css }
-import ../player { open_touch_screen, tap_where }
+import random
+import test_tabs { BoundingBox, BrowserTab, css, wait }
+import ../player { march, open_touch_screen, tap_where }
 import ../record { figures }
+import ../scene/layout { lay_out }
+import ../season { refusal }
 
 with test_tabs
 
@@ -35,4 +38,42 @@ test "on a short screen, each kind of refusal is in sight, and no letter moves" 
   tab.focus("Melt K, letter 5 of SPARKS")
   tap_where(tab, tab.bounding_box("Melt K, letter 5 of SPARKS"))
   expect figures(tab) == ["Day 2", "Record 16"] and tab.count(css(".refusal")) == 0
+}
+
+// The part that's in the window of each piece that can't melt on the first day.
+fn refused_in_sight(tab: BrowserTab, height: Int) -> List<BoundingBox> {
+  opening = march(1).back_to(1)
+  spots = lay_out(opening.sentence(), layout.wide.panel)
+  var parts = List<BoundingBox>()
+  for i, box in ice(tab) {
+    if refusal(opening.sentence(), opening.weather(), spots[i].melt) is none { continue }
+    (top, bottom) = (max(box.y, 0.0), min(box.y + box.height, F64(height)))
+    if bottom - top >= 8.0 {
+      parts.push(BoundingBox { ..box, y: top, height: bottom - top })
+    }
+  }
+
+  parts
+}
+
+test "in any window, however it's scrolled, a refusal is in sight and the letters stay put" {
+  set_time_limit(180s)
+  (width, height) =
+    each((320, 360), (375, 553), (390, 844), (480, 360), (760, 500), (761, 360), (1920, 360))
+  tab = open_touch_screen(march_hotel, width, height)
+  var dice = random.new(width)
+
+  // It starts at the foot of the page, where a desk that got shorter would move everything.
+  for distance in [2000.0, -90.0, -90.0, -90.0, -2000.0] {
+    tab.scroll_by(css("html"), 0.0, distance)
+    (before, parts) = (ice(tab), refused_in_sight(tab, height))
+    lowest = parts.max_by(it => it.y) else continue
+    for part in [parts[dice.below(parts.size)], lowest, parts[0]] {
+      tap_where(tab, part)
+      expect is_inside(tab.bounding_box(css(".refusal")), width, height)
+      expect ice(tab) == before
+    }
+  }
+
+  expect figures(tab) == ["Day 1", "Record 16"] and tab.count(css(".refusal")) == 1
 }
