@@ -54,11 +54,13 @@ Where the brief is silent, these were decided:
 These must always hold:
 
 - A tap that's aimed at Undo, Start over or the ice never counts as help, and a hint or the record's poem is never shown without counting.
+- You can always read why your melt was refused.
 
 The rest:
 
 - Hint never comes where Undo or Start over was, or within a finger's reach of there. So on a phone, its place is empty on closing day.
 - If a move brings Hint or "Reveal the record" to where the ice stood, it takes no taps or clicks for 1.2 seconds. Anywhere else it works at once, and keys always do.
+- In any window of at least 320 × 360, a refusal's whole message is in sight, and no letter moves. If its place on the desk is below the window's edge or under a toast, it rises to just above the ice, or else just below. Where there's no room for either, it covers the edge of the ice, and taps go through it. The marked sentence stays on the desk.
 
 ### The Wayside Inn
 
@@ -136,6 +138,10 @@ Refusals (`season.stet`, `judge.stet`, `explanation.stet`, `sentence.stet`, `sta
 - Otherwise it's about the sentence that would be left. It names the first unknown word. If all are known, it names the first word that the grammar can't go on with, or the end if the sentence is unfinished. If no word would be left, it names none.
 - Where the grammar fails at a word that comes more than once, the refusal gives the word's number.
 
+Placing a refusal (`perch.stet`):
+
+- A message that has to leave the desk gets a place that's all inside the window, if it's no taller than that. It covers no ice if any place wouldn't. Measuring the page, and deciding that it has to leave, are only tested.
+
 The poem (`poem.stet`):
 
 - The poem and its copy have every sentence of the season, letter for letter and in order. Only capitals are changed, and a comma or a full stop is added.
@@ -212,4 +218,5 @@ The page uses Stet's look, icons, dialog, tabs, toasts, shortcuts and list_keys.
 - extra/data_table, since the hotels are a list of buttons and the guest book is a calendar, with nothing to sort or filter.
 - widgets/list_keys in the guest book, since it moves along one row or column, and a month is a grid.
 - widgets/toasts for a bad link's message, since that marks a word of the sentence, and a toast holds only plain text.
+- widgets/toasts and widgets/floating for a refusal, since either would be a second copy of the desk's message. A toast can also cover the letters and take their taps, and a floating panel doesn't keep clear of toasts.
 - widgets/tooltips, since a tip on a letter would cover its neighbors. The calendar's days have only a plain `title`.

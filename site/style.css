@@ -149,6 +149,10 @@ main:has(.rival) { --around-picture: 288px }
 .note { margin: 6px 0 0; color: var(--faint); font-size: 1rem }
 .refusal { color: var(--crack) }
 
+/* A refusal that has risen over the picture lets taps through to the ice. */
+.reason > p { position: relative }
+.lifted { border-radius: 2px; background: var(--panel); box-shadow: 0 0 0 7px var(--panel); pointer-events: none }
+
 .glossed { text-wrap: wrap }
 .glossed span { display: inline-grid; justify-items: center; margin-right: .35em }
 .glossed span::after { content: attr(data-part); color: var(--faint); font-size: .75rem; font-style: italic; line-height: 1 }

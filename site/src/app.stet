@@ -12,6 +12,7 @@ import ./views/calendar { Calendar }
 import ./views/closing { Closing }
 import ./views/desk { Desk }
 import ./views/door { Door }
+import ./views/reason
 import ./views/rules { Rules }
 import ./views/workshop { Workshop }
 
@@ -26,7 +27,7 @@ type Popup = brochure | workshop | rules
 var popup: Popup? = none
 
 view Page() {
-  <main class="dark" on.keydown={keys.press(event)}>
+  <main class="dark" style.min-height="{reason.least_page_height}px" on.keydown={keys.press(event)}>
     <Masthead/>
     <BadLink/>
     <div class="hotel" class.closed={game.is_closed}>

@@ -7,6 +7,7 @@ import ../judge { Fault }
 import ../season { Refusal, allowed_melts }
 import ../sentence { Melt, Sentence, melted, name_word, spell }
 import ../weather { Weather }
+import ./reason { Reason }
 import ./rival { Rival }
 import ./strays
 
@@ -29,7 +30,13 @@ pub view Desk() {
     </div>
     <div class="row">
       if not game.is_closed {
-        <button class="hint" class.untouchable={strays.untouchable.has(:hint)} on.click={game.ask_for_hint()}><Icon name={icons.concierge_bell}/>"Hint"</button>
+        <button
+          class="hint"
+          class.untouchable={strays.untouchable.has(:hint)}
+          on.click={game.ask_for_hint()}
+        >
+          <Icon name={icons.concierge_bell}/>"Hint"
+        </button>
       }
       <button class="undo" disabled={game.season.day() == 1} on.click={game.undo()}>
         <Icon name={icons.undo_2}/>"Undo"
@@ -105,12 +112,13 @@ view Refused(melt: Melt, refusal: Refusal) {
   today = game.season.sentence()
 
   if refusal is :unreadable(fault) {
-    <Faulty words={melted(today, melt)} fault={fault}/>
+    words = melted(today, melt)
+    <Faulty words={words} fault={fault}/>
+    <Reason text={explain(fault, words)}/>
   } else {
     <Glossed/>
-    <p class="note refusal">
-      "{name_word(today, melt.word_index())} is in the shade. {advice(game.season.weather())}"
-    </p>
+    word = name_word(today, melt.word_index())
+    <Reason text="{word} is in the shade. {advice(game.season.weather())}"/>
   }
 }
 
@@ -127,5 +135,4 @@ pub view Faulty(words: Sentence, fault: Fault) {
     }
     if fault is :unfinished(_) { " " <mark>"…"</mark> }
   </p>
-  <p class="note refusal">{explain(fault, words)}</p>
 }

@@ -109,11 +109,16 @@ view Pieces() {
     Window.focus("piece-{next}")
   }
 
-  fn choose(melt: Melt, position: Int) {
+  fn choose(melt: Melt, position: Int, is_by_key: Bool) {
     // A button that's removed never hears the pointer leave.
     @pointed = none
     game.melt(melt)
-    if not game.is_closed { Window.focus("piece-{min(position, @goals.size - 1)}") }
+    if game.notice is :refused(_, _) {
+      // Nothing scrolls under a finger, but a key can be pressed with the ice out of sight.
+      if is_by_key { Window.scroll_into_view("piece-{position}") }
+    } else if not game.is_closed {
+      Window.focus("piece-{min(position, @goals.size - 1)}")
+    }
   }
 
   <div class="pieces" role="toolbar" aria-label="The sentence" on.keydown={move_focus(event)}>
@@ -125,7 +130,7 @@ view Pieces() {
         id="piece-{i}"
         tabindex={if i == @current { 0 } else { -1 }}
         on.focus={@last_focused = name}
-        on.click={choose(goal.melt, i)}
+        on.click={choose(goal.melt, i, event.click_count == 0)}
       />
     }
   </div>

@@ -77,3 +77,54 @@ test "in any window, however it's scrolled, a refusal is in sight and the letter
 
   expect figures(tab) == ["Day 1", "Record 16"] and tab.count(css(".refusal")) == 1
 }
+
+test "a refusal that has risen leaves the letters clear, and goes back when the desk is in sight" {
+  set_time_limit(180s)
+  (width, height) = each((320, 360), (844, 390))
+  tab = open_touch_screen(march_hotel, width, height)
+  tab.tap("Melt R, letter 4 of HEARTHS")
+  message = tab.bounding_box(css(".refusal"))
+  expect not ice(tab).any(it => it.overlaps(message))
+  tab.scroll_by(css("html"), 0.0, 2000.0)
+  wait(1s)
+  expect tab.bounding_box(css(".refusal")) == tab.bounding_box(css(".reason"))
+}
+
+test "a letter takes a tap through a refusal that had to cover it" {
+  set_time_limit(180s)
+  tab = open_touch_screen(march_hotel, 667, 360)
+  tab.scroll_by(css("html"), 0.0, 160.0)
+  tab.tap("Melt R, letter 4 of HEARTHS")
+  (message, letter) =
+    (tab.bounding_box(css(".refusal")), tab.bounding_box("Melt P, letter 2 of SPARKS"))
+  covered = BoundingBox { ..letter, height: 2.0 }
+  expect message.overlaps(covered)
+  tap_where(tab, covered)
+  expect tab.texts(css(".refusal")) == ["SARKS isn’t a word that the hotel knows."]
+}
+
+test "a refusal keeps clear of a toast, and of the notice that nothing could be saved" {
+  set_time_limit(180s)
+  cover = each(".toast", "#notices")
+  tab = open_touch_screen(
+    "{march_hotel}{if cover == ".toast" { "&challenge=aa" } else { "" }}",
+    375,
+    700,
+  )
+  tab.set_storage_full(cover == "#notices")
+  tab.tap("Melt K, letter 5 of SPARKS")
+  tab.tap("Melt R, letter 4 of HEARTHS")
+  (message, over) = (tab.bounding_box(css(".refusal")), tab.bounding_box(css(cover)))
+  expect over.overlaps(tab.bounding_box(css(".reason")))
+  expect is_inside(message, 375, 700) and not over.overlaps(message)
+}
+
+test "a key's refusal is in sight, even if the page was scrolled past the desk" {
+  set_time_limit(180s)
+  tab = open_touch_screen("/?sentence=many+sparkling+planets+startled+your+friends", 320, 360)
+  tab.focus("Melt N, letter 3 of MANY")
+  tab.scroll_by(css("html"), 0.0, 2000.0)
+  tab.press("enter")
+  wait(1s)
+  expect is_inside(tab.bounding_box(css(".refusal")), 320, 360)
+}

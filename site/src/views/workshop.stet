@@ -1,4 +1,5 @@
 // Where the player carves a sentence of their own, which is judged as they type.
+import ../explanation { explain }
 import ../game
 import ../hotels { Draft, most_letters }
 import ./desk { Faulty }
@@ -37,7 +38,10 @@ pub view Verdict(draft: Draft) {
     :faulty([], _) => <p class="note">
       "Words that hide other words last the longest, as PLANETS hides PLANTS, PANTS and ANTS."
     </p>
-    :faulty(words, fault) => <Faulty words={words} fault={fault}/>
+    :faulty(words, fault) => {
+      <Faulty words={words} fault={fault}/>
+      <p class="note refusal">{explain(fault, words)}</p>
+    }
     :uncarvable => <p class="note refusal">"Only the letters A to Z can be carved."</p>
     :too_long => <p class="note refusal">"Only {most_letters} letters fit over the door."</p>
     :frozen_solid => <p class="note refusal">
