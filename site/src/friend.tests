@@ -285,3 +285,28 @@ test "a challenge fits a phone, and leaves the calendar in sight on a desktop" {
     expect not tab.overflows_horizontally(css(".desk"))
   }
 }
+
+fn listed(tab: BrowserTab) -> List<Text> { tab.texts(css(".brochure > li")) }
+
+test "a friend's carved hotel is listed once, even before the first move" {
+  set_time_limit(180s)
+  tab = open_page(address: nineteen_days)
+  tab.click("Today’s hotel")
+  tab.reload()
+  tab.click("Hotels")
+  expect listed(tab)[7..] == ["The Carver’s Inn The brides strained their brands near the coasts"]
+  tab.click(css(".brochure b", text: "The Carver’s Inn"))
+  expect figures(tab) == ["Day 1", "Record 19"] and rival(tab) == "Your friend lasted 19 days."
+  melt_all(tab, long_way[..1])
+  tab.click("Hotels")
+  expect listed(tab).size == 8 and tab.texts(css(".score"))[7..] == ["Best: 2 days"]
+}
+
+test "a plain link lists no hotel, and nor does a challenge at a date or at one of the seven" {
+  set_time_limit(120s)
+  tab = open_page(address: "/?sentence=she+splays")
+  tab.visit(eight_days)
+  tab.visit(five_days)
+  tab.click("Hotels")
+  expect listed(tab).size == 7
+}
