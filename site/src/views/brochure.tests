@@ -159,3 +159,43 @@ test "a best that an earlier release saved comes back whole" {
   visit(tab, "The Bestiary")
   expect over_the_door(tab) == "FUR BATS FAST THERE"
 }
+
+type Kept = nothing | season | challenge | both
+
+test "a carved hotel is listed once just if something is kept for it, whatever else is kept" {
+  set_time_limit(180s)
+
+  // Each is a hotel's name in the saves, with a melt that's allowed there.
+  places = [
+    ("SHE SPLAYS", `{"letter":[0,0]}`),
+    ("STING", `{"letter":[0,1]}`),
+    ("THE SPARKS ARE STREAMING FROM THE HEARTHS", `{"word":0}`),
+    ("2027-03-01", `{"word":0}`),
+    ("THE STRANGER SPLAYS THE STRINGS", `{"letter":[2,0]}`),
+  ]
+  tab = open_page()
+  turn = each(0..4)
+  var entries = List<Text>(), challenges = List<Text>(), expected = List<Text>()
+  for i, (name, melt) in places {
+    kept = Kept.all[(i + turn) % 4]
+    is_played = kept is :season | :both
+    if is_played {
+      entries.push("\"{name}\":\{\"current\":[{melt}],\"best\":[{melt}]}")
+    }
+
+    if kept is :challenge | :both { challenges.push("\"{name}\":[{melt}]") }
+    if i < 3 and kept != :nothing {
+      expected.push(
+        "THE CARVER’S INN {name}{if is_played { " BEST: 2 DAYS BEST POEM" } else { "" }}"
+      )
+    }
+  }
+
+  // These are written as the release before the list had challenges wrote them.
+  tab.store(:local, "ledger", "\{\"entries\":\{{entries.join(",")}}}")
+  tab.store(:local, "challenges", "\{\"longest\":\{{challenges.join(",")}}}")
+  tab.reload()
+  tab.click("Hotels")
+  expect tab.texts(css(".brochure > li"))[7..].map(it => it.upper_ascii()).sorted()
+    == expected.sorted()
+}
