@@ -105,6 +105,7 @@ The rest:
 - Whoever opens it gets that hotel as they left it, at its usual address. While they play there, the page says "Your friend lasted 5 days." Closing day says whether that season beat the friend, tied or fell short, and by how many days.
 - While the friend's season is longer than both the search's and your best, it's the hotel's record, everywhere on the page. It never counts as your best.
 - The browser remembers one challenge for each hotel, the longest that it has opened. It outlasts a reload, Start over and a visit to another hotel.
+- A carved hotel that has a challenge is listed once under Hotels, even before your first move there. With no challenge, a linked sentence waits for that move.
 - A link that opens no hotel is treated like any bad link, and leaves no challenge.
 - Opening a challenge isn't help, so a stamp can still turn gold.
 
@@ -115,7 +116,6 @@ Where the ticket is silent, these were decided:
 - A friend's record is the record in every way: hints follow it, "Reveal the record" shows its poem, and a gold stamp needs a season as long. A stamp that's already gold stays gold.
 - Once you equal a friend who had outlasted the search, the record is yours.
 - Of two challenges that are equally long, the earlier stays. Your own link counts as a friend's if you open it.
-- As with any link, a carved sentence is listed under Hotels only after your first move there.
 
 ## What's proved
 

@@ -24,6 +24,9 @@ pub fn Challenges.friend(self, opening: Season, date: Date?) -> Season? {
   opening.after(try @longest.get(name_of(opening, date: date)))
 }
 
+// The hotels that have a challenge, named as in the ledger.
+pub fn Challenges.names(self) -> List<Text> { @longest.keys() }
+
 pub fn Challenges.note(edit self, season: Season, date: Date?) {
   // The hotel keeps the longer of its two challenges, or the earlier on a tie.
   spec opening = season.back_to(1)

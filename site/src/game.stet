@@ -96,11 +96,11 @@ pub fn latest_date() -> Date {
   @saved.value.entries.keys().filter_map(name => Date.parse(name)).max() else first_date
 }
 
-// The best season under each carved sentence. These aren't Hotels, since each record takes a
-// search.
+// The player's best season under each carved sentence that they've played or been challenged at.
+// These aren't Hotels, since each record takes a search.
 pub fn carved_bests() -> List<Season> {
   var bests = List<Season>()
-  for name, _ in @saved.value.entries {
+  for name in Set.of(@saved.value.entries.keys() + @saved_challenges.value.names()) {
     :ready(opening) = hotels.read_draft(name) else continue
     if @built_in.any(it => it.found.lines[0] == opening.sentence()) { continue }
     bests.push(@saved.value.best(opening))
