@@ -68,3 +68,12 @@ test "the desk says when it's the sun that closed the hotel" {
     "Nothing on the sunny side can melt, so the hotel closes after 3 days.",
   )
 }
+
+test "a sentence that can be played is told what shares it, and what sends a score" {
+  tab = open_page()
+  tab.click("Carve your own")
+  tab.type("Your sentence", "SHE SWINGS THE GOLD CROWNS")
+  expect tab.texts(css(".workshop .note")) == [
+    "That reads properly. Once it’s open, the page’s address shares the sentence. On closing day, “Challenge a friend” sends your score.",
+  ]
+}
