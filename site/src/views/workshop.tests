@@ -77,3 +77,23 @@ test "a sentence that can be played is told what shares it, and what sends a sco
     "That reads properly. Once it’s open, the page’s address shares the sentence. On closing day, “Challenge a friend” sends your score.",
   ]
 }
+
+test "no advice promises more of the page's address than it brings" {
+  set_time_limit(120s)
+  tab = open_page()
+  tab.click("How to play")
+  var advice = tab.texts(css(".rules :is(p, li)"))
+  tab.click("Close")
+  tab.click("Carve your own")
+  tab.type("Your sentence", "sting")
+  advice.extend(tab.texts(css(".workshop .note")))
+  tab.click("Open the hotel")
+  tab.click("Melt T, letter 2 of STING")
+  tab.click("Melt G, letter 4 of SING")
+
+  friend = open_page(address: tab.address(), browser: "friend")
+  expect over_the_door(friend) == "STING" and friend.count(css(".rival")) == 0
+  promises = advice.join(" ").lower_ascii().split('.').list().filter(it => it.contains("address"))
+  expect promises.size >= 2
+  expect promises.filter(it => ["challenge", "score", "best"].any(word => it.contains(word))) == []
+}
