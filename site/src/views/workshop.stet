@@ -48,7 +48,8 @@ pub view Verdict(draft: Draft) {
       "That reads properly, but nothing could melt from it."
     </p>
     :ready(_) => <p class="note">
-      "That reads properly. Once it’s open, send the page’s address to challenge a friend."
+      "That reads properly. Once it’s open, the page’s address shares the sentence. "
+      "On closing day, “Challenge a friend” sends your score."
     </p>
   }
 }
