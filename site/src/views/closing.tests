@@ -1,4 +1,4 @@
-import test_tabs { css }
+import test_tabs { BrowserTab, css }
 import ../hotels
 import ../player { click_piece, close_early, open_page, over_the_door, play, visit }
 import ../search { longest_from }
@@ -106,4 +106,16 @@ test "revealing one hotel's record doesn't give away another's" {
   tab.click("Reveal the record")
   visit(tab, "The Stranger’s Rest")
   expect tab.texts(css(".poem li")) == short_poem
+}
+
+fn says_below(tab: BrowserTab) -> Bool { tab.has_text(css(".note"), "Its poem is below.") }
+
+test "on a tablet, where the poem is beside the desk, it isn't said to be below" {
+  set_time_limit(120s)
+  tab = open_page()
+  close_early(tab)
+  for width in [760, 761, 768, 769] {
+    tab.resize(width, 1024)
+    expect says_below(tab) == (width == 760)
+  }
 }
