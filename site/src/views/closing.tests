@@ -119,3 +119,18 @@ test "on a tablet, where the poem is beside the desk, it isn't said to be below"
     expect says_below(tab) == (width == 760)
   }
 }
+
+test "at any width, the desk says that the poem is below just when it is" {
+  set_time_limit(120s)
+  tab = open_page()
+  close_early(tab)
+  var misled = List<Int>()
+  for width in [320, 390, 480, 640, 759, 760, 761, 764, 767, 768, 769, 900, 1050, 1051, 1920] {
+    tab.resize(width, 800)
+    desk = tab.bounding_box(css(".desk"))
+    is_below = tab.bounding_box(css(".closing")).y >= desk.y + desk.height
+    if says_below(tab) != is_below { misled.push(width) }
+  }
+
+  expect misled == []
+}
