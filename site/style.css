@@ -178,6 +178,7 @@ main:has(.rival) { --around-picture: 288px }
 .hotel > .door { grid-row: 1 }
 .closed > .desk { grid-column: 1; flex-wrap: wrap }
 .closed > .desk [role=status] { flex-basis: 100% }
+.poem-below { display: none }
 
 .hotel > .closing {
   z-index: 1;
@@ -304,6 +305,7 @@ button.ghost:hover { background: var(--edge) }
   .masthead h1 { font-size: 1.1rem; line-height: 1.1 }
   .masthead button { padding: 0 10px }
   .hotel { display: block }
+  .poem-below { display: inline }
   .dateline { font-size: .85rem }
   .desk { flex-wrap: wrap; margin-top: 8px; padding: 12px }
   .desk [role=status] { flex-basis: 100% }

@@ -93,7 +93,7 @@ view Closed() {
         if game.holds_record { "The record is yours!" } else { "That equals the record!" }
       </strong>
     }
-    <span class="narrow-only">" Its poem is below."</span>
+    <span class="poem-below">" Its poem is below."</span>
   </p>
 }
 
