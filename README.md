@@ -60,6 +60,7 @@ The rest:
 
 - Hint never comes where Undo or Start over was, or within a finger's reach of there. So on a phone, its place is empty on closing day.
 - If a move brings Hint or "Reveal the record" to where the ice stood, it takes no taps or clicks for 1.2 seconds. Anywhere else it works at once, and keys always do.
+- Closing day says "Its poem is below." only where it is, in a window up to 760 pixels wide.
 - In any window of at least 320 × 360, a refusal's whole message is in sight, and no letter moves. If its place on the desk is below the window's edge or under a toast, it rises to just above the ice, or else just below. Where there's no room for either, it covers the edge of the ice, and taps go through it. The marked sentence stays on the desk.
 
 ### The Wayside Inn
@@ -191,7 +192,9 @@ Challenges (`challenge_code.stet`, `links.stet`, `challenges.stet`, `stay.stet`)
 - That the page follows the device's date, in three time zones and across midnight.
 - That nothing panics, and that the door's pieces and shade agree with the rules, on random ways through the built-in hotels.
 - That a challenge's link has your best and opens its hotel, that opening it leaves the ledger and the guest book as they were, and that a link that opens no hotel leaves no challenge. That the links which this release wrote still open. A browser's refusal to copy a link is tested with a stand-in for the clipboard.
-- That the page saves its ledger, guest book and challenges and reads them back, with two tabs too, and links. A browser has no lock on its storage, so if two tabs save within a few milliseconds, one change may be lost. If the browser refuses to save, play goes on with no warning, and is lost at a reload.
+- That the page saves its ledger, guest book and challenges and reads them back, with two tabs too, and links. A browser has no lock on its storage, so if two tabs save within a few milliseconds, one change may be lost. If the browser refuses to save, the page says so and play goes on, but it's lost at a reload.
+- That stray taps take no help, and that a refusal is in sight and moves no letter. The tests measure and tap the page at a range of sizes, with Chromium's emulated touch and the usual size of text. No real phone or tablet has been tried.
+- Which carved hotels are listed under Hotels.
 - All that the page shows. Page tests read back its figures, messages and poems, which word a refusal marks, and some of the canvas's pixels. They look for rays at every shaded letter of a few sentences, at a phone's width and a desktop's, and follow one ray out of the shade.
 - Which notes are played, that none is while the page is muted, and that Mute tells the speaker to cut off the rest. The compiler checks that every note goes through the one function that obeys Mute.
 - Reduced motion. The canvas is checked by its pixels, but the poem's animations only by reading the style sheet.
