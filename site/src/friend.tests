@@ -5,18 +5,16 @@ import ./copier { Copier }
 import ./hotels
 import ./links
 import ./player {
-  carve, clock_at, close_early, finish, first_of_march, hasty, look_away, march, open_page,
-  open_page_in, over_the_door, play, visit,
+  carve, clock_at, close_early, figures, finish, london, look_away, melt_all, open_page,
+  over_the_door, play, visit,
 }
-import ./record { brides, figures, long_way, melt_all }
+import ./samples {
+  brides, brides_long_way, eight_day_challenge, first_of_march, five_day_challenge, hasty,
+  hotel_under, march, march_hotel, march_short_way, nineteen_day_challenge, strangers,
+}
 import ./search
 
 with test_tabs
-
-const strangers = "/?sentence=the%20stranger%20splays%20the%20strings"
-
-// README.md's five days at The Stranger's Rest. People keep links, so this one must always open.
-const five_days = "{strangers}&challenge=cbccdada65c095f9"
 
 // Returns the link without its origin, since each of a test's browsers has a different one.
 fn copy_link(sender: BrowserTab) -> Text {
@@ -34,7 +32,7 @@ test "closing day copies a link by keyboard, and says that it did" {
   expect not tab.is_visible("Challenge a friend")
   close_early(tab)
   tab.press_in("Challenge a friend", "enter")
-  expect tab.copied() == "https://page.test{five_days}" and tab.address() == strangers
+  expect tab.copied() == "https://page.test{five_day_challenge}" and tab.address() == strangers
   expect tab.is_visible("The link is copied, with your best of 5 days.")
 }
 
@@ -59,7 +57,7 @@ test "a frozen tab sends the best that another tab has set since" {
   play(elsewhere, hotels.all()[0].found)
   elsewhere.click("Start over")
   tab.store(:local, "ledger", elsewhere.stored(:local, "ledger"), is_heard: false)
-  expect copy_link(tab) != five_days
+  expect copy_link(tab) != five_day_challenge
   expect tab.is_visible("The link is copied, with your best of 12 days.")
 }
 
@@ -67,7 +65,7 @@ test "case 1: a link brings the score to its own hotel, where it stays" {
   set_time_limit(180s)
   sender = open_page(browser: "sender")
   close_early(sender)
-  tab = open_page_in("Europe/London", address: copy_link(sender))
+  tab = open_page(address: copy_link(sender), zone: london)
   expect tab.address() == strangers and figures(tab) == ["Day 1", "Record 12"]
   expect tab.is_visible("Your friend lasted 5 days.")
   expect tab.stored_keys(:local) == ["challenges"]
@@ -87,7 +85,7 @@ test "case 1: a link brings the score to its own hotel, where it stays" {
 
 test "case 2: closing day says that the friend tied, and then that they won" {
   set_time_limit(180s)
-  tab = open_page(address: five_days)
+  tab = open_page(address: five_day_challenge)
   close_early(tab)
   expect rival(tab) == "Your friend lasted 5 days. You tied with your friend."
   tab.click("Start over")
@@ -104,29 +102,28 @@ test "case 3: a link has the sender's best, and a shorter one doesn't replace it
   close_early(sender)
   tab = open_page(address: copy_link(sender))
   expect rival(tab) == "Your friend lasted 12 days."
-  tab.visit(five_days)
+  tab.visit(five_day_challenge)
   expect rival(tab) == "Your friend lasted 12 days."
   close_early(tab)
   expect rival(tab) == "Your friend lasted 12 days. You fell short by 7 days."
 
   // What's sent on is the player's own best, and not the friend's.
-  expect copy_link(tab) == five_days
+  expect copy_link(tab) == five_day_challenge
 }
 
 const brides_sentence = "THE BRIDES STRAINED THEIR BRANDS NEAR THE COASTS"
-const nineteen_days = "/?sentence=the%20brides%20strained%20their%20brands%20near%20the%20coasts&challenge=ecefbbgaedebeadaabbebeeeecbadabbbbcaf0347a6f"
 
 test "case 4: a friend who outlasted the search has the record, which isn't the player's best" {
   set_time_limit(180s)
   sender = open_page(browser: "sender")
   carve(sender, brides_sentence)
-  melt_all(sender, long_way)
-  expect copy_link(sender) == nineteen_days
+  melt_all(sender, brides_long_way)
+  expect copy_link(sender) == nineteen_day_challenge
 
-  tab = open_page(address: nineteen_days)
+  tab = open_page(address: nineteen_day_challenge)
   expect figures(tab) == ["Day 1", "Record 19"] and rival(tab) == "Your friend lasted 19 days."
   expect tab.count(css(".calendar li")) == 19
-  melt_all(tab, long_way[..1])
+  melt_all(tab, brides_long_way[..1])
   tab.click("Hotels")
   expect tab.texts(css(".score"))[7..] == ["Best: 2 days"]
 
@@ -136,8 +133,8 @@ test "case 4: a friend who outlasted the search has the record, which isn't the 
 
 test "hints and closing day go by a friend's record, until the player equals it" {
   set_time_limit(180s)
-  tab = open_page(address: nineteen_days)
-  play(tab, (hotels.for_sentence(brides_sentence) else panic("it reads properly")).found)
+  tab = open_page(address: nineteen_day_challenge)
+  play(tab, hotel_under(brides_sentence).found)
   expect tab.has_text(css(".note"), "closes after 17 days. The record is 2 days longer.")
   expect rival(tab) == "Your friend lasted 19 days. You fell short by 2 days."
   tab.click("Reveal the record")
@@ -145,38 +142,27 @@ test "hints and closing day go by a friend's record, until the player equals it"
 
   tab.click("Start over")
   tab.click("Hint")
-  expect tab.texts(css(".note")) == ["Try {long_way[0]}. The concierge sees a way to day 19."]
-  melt_all(tab, long_way[..17])
+  expect tab.texts(css(".note"))
+    == ["Try {brides_long_way[0]}. The concierge sees a way to day 19."]
+  melt_all(tab, brides_long_way[..17])
   expect figures(tab) == ["Day 18", "Record 19"]
-  melt_all(tab, long_way[17..])
+  melt_all(tab, brides_long_way[17..])
   expect tab.has_text(css(".note"), "The record is yours!")
   expect rival(tab) == "Your friend lasted 19 days. You tied with your friend."
 }
-
-pub const short_way: List<Text> = [
-  "the word THE (word 1)",
-  "the word STREAMING",
-  "the word FROM",
-  "the word THE",
-  "R, letter 4 of HEARTHS",
-  "S, letter 1 of SPARKS",
-  "P, letter 1 of PARKS",
-]
-
-pub const eight_days = "/?date=2027-03-01&challenge=aacacacaceabab3c1f2178"
 
 test "case 5: a date's challenge leaves the season alone, and its stamp can still be gold" {
   set_time_limit(180s)
   sender = open_page(browser: "sender")
   sender.click("Today’s hotel")
-  melt_all(sender, short_way)
-  expect copy_link(sender) == eight_days
+  melt_all(sender, march_short_way)
+  expect copy_link(sender) == eight_day_challenge
 
-  tab = open_page_in("Europe/London", address: "/?date=2027-03-01")
-  melt_all(tab, short_way[..2])
-  tab.visit(eight_days)
+  tab = open_page(address: march_hotel, zone: london)
+  melt_all(tab, march_short_way[..2])
+  tab.visit(eight_day_challenge)
   expect figures(tab) == ["Day 3", "Record 16"] and rival(tab) == "Your friend lasted 8 days."
-  expect tab.address() == "/?date=2027-03-01" and tab.stored(:local, "guest_book") is none
+  expect tab.address() == march_hotel and tab.stored(:local, "guest_book") is none
 
   carve(tab, "THE SPARKS ARE STREAMING FROM THE HEARTHS")
   expect rival(tab) == ""
@@ -190,24 +176,24 @@ test "case 5: a date's challenge leaves the season alone, and its stamp can stil
 test "case 6: a challenge for a date that isn't open isn't kept for later"
     with Clock = clock_at("2027-02-27T09:00:00Z") {
   set_time_limit(120s)
-  tab = open_page_in("Europe/London", address: eight_days)
+  tab = open_page(address: eight_day_challenge, zone: london)
   expect tab.is_visible("That link’s hotel isn’t open.")
   expect tab.address() == strangers and rival(tab) == ""
   look_away(tab, 48h)
   tab.click("Today’s hotel")
-  expect tab.address() == "/?date=2027-03-01" and rival(tab) == ""
+  expect tab.address() == march_hotel and rival(tab) == ""
 }
 
 test "opening a challenge at a closed hotel leaves the ledger and the guest book as they were" {
   set_time_limit(120s)
-  tab = open_page(address: "/?date=2027-03-01")
+  tab = open_page(address: march_hotel)
   season = hasty(march(1))
   finish(tab, first_of_march, season)
   before = ["ledger", "guest_book"].map(key => tab.stored(:local, key))
-  tab.visit("/?date=2027-03-01&challenge={challenge_code.write(march(1), first_of_march)}")
+  tab.visit("{march_hotel}&challenge={challenge_code.write(march(1), first_of_march)}")
   expect rival(tab) == "Your friend lasted 16 days. You fell short by {16 - season.day()} days."
   expect tab.texts(css(".award b")) == ["Plain stamp."]
-  tab.visit(five_days)
+  tab.visit(five_day_challenge)
   expect ["ledger", "guest_book"].map(key => tab.stored(:local, key)) == before
 }
 
@@ -215,16 +201,16 @@ test "tabs share their challenges, and each shows only its own hotel's" {
   set_time_limit(120s)
   tab = open_page(address: brides)
   tab.click("Hint")
-  other = open_page(address: five_days)
+  other = open_page(address: five_day_challenge)
   expect rival(tab) == "" and tab.has_text(css(".note"), "a way to day 17.")
-  _ = open_page(address: nineteen_days)
+  _ = open_page(address: nineteen_day_challenge)
   expect rival(tab) == "Your friend lasted 19 days." and figures(tab) == ["Day 1", "Record 19"]
   expect rival(other) == "Your friend lasted 5 days."
 }
 
 test "a frozen tab hears of a challenge at its next move" {
   set_time_limit(120s)
-  (tab, elsewhere) = (open_page(), open_page(address: five_days, browser: "elsewhere"))
+  (tab, elsewhere) = (open_page(), open_page(address: five_day_challenge, browser: "elsewhere"))
   tab.store(:local, "challenges", elsewhere.stored(:local, "challenges"), is_heard: false)
   tab.click("Melt S, letter 1 of SPLAYS")
   expect rival(tab) == "Your friend lasted 5 days." and figures(tab) == ["Day 2", "Record 12"]
@@ -234,14 +220,14 @@ test "a challenge shows even if it can't be saved" {
   set_time_limit(120s)
   tab = open_page()
   tab.set_storage_full(true)
-  tab.visit(five_days)
+  tab.visit(five_day_challenge)
   tab.click("Melt S, letter 1 of SPLAYS")
   expect rival(tab) == "Your friend lasted 5 days."
 }
 
 test "the longest season that 44 letters allow goes through a link" {
   set_time_limit(180s)
-  opening = (hotels.for_sentence("{"o ".repeat(42)}go") else panic("it reads properly")).opening()
+  opening = hotel_under("{"o ".repeat(42)}go").opening()
   longest = search.longest_from(opening)
   address = "/?sentence={"o%20".repeat(42)}go"
   link = links.with_challenge(address, longest, none)
@@ -254,7 +240,7 @@ test "a link that opens no hotel leaves no challenge, even at the hotel that ope
   set_time_limit(120s)
   tab = open_page()
   for query in ["sentence=zz", "sentence=", "date=soon&{strangers.trim_prefix("/?")}"] {
-    tab.visit("/?{query}&{five_days.cut('&').1 else ""}")
+    tab.visit("/?{query}&{five_day_challenge.cut('&').1 else ""}")
     expect tab.address() == strangers and rival(tab) == ""
     expect tab.count(css(".bad-link")) == if query == "sentence=" { 0 } else { 1 }
     expect tab.stored_keys(:local).is_empty()
@@ -264,8 +250,8 @@ test "a link that opens no hotel leaves no challenge, even at the hotel that ope
 test "a link that's cut short or moved opens its hotel, and says that there's no challenge" {
   set_time_limit(120s)
   (link, sentence) = each(
-    (five_days[..five_days.size - 2], "THE STRANGER SPLAYS THE STRINGS"),
-    (five_days.replace("stranger", "ranger"), "THE RANGER SPLAYS THE STRINGS"),
+    (five_day_challenge[..five_day_challenge.size - 2], "THE STRANGER SPLAYS THE STRINGS"),
+    (five_day_challenge.replace("stranger", "ranger"), "THE RANGER SPLAYS THE STRINGS"),
   )
   tab = open_page(address: link)
   expect over_the_door(tab) == sentence and rival(tab) == ""
@@ -274,7 +260,7 @@ test "a link that's cut short or moved opens its hotel, and says that there's no
 
 test "a challenge fits a phone, and leaves the calendar in sight on a desktop" {
   set_time_limit(120s)
-  tab = open_page(address: five_days)
+  tab = open_page(address: five_day_challenge)
   tab.resize(1280, 800)
   calendar = tab.bounding_box(css(".calendar"))
   expect calendar.y + calendar.height <= 800.0
@@ -290,14 +276,14 @@ fn listed(tab: BrowserTab) -> List<Text> { tab.texts(css(".brochure > li")) }
 
 test "a friend's carved hotel is listed once, even before the first move" {
   set_time_limit(180s)
-  tab = open_page(address: nineteen_days)
+  tab = open_page(address: nineteen_day_challenge)
   tab.click("Today’s hotel")
   tab.reload()
   tab.click("Hotels")
   expect listed(tab)[7..] == ["The Carver’s Inn The brides strained their brands near the coasts"]
   tab.click(css(".brochure b", text: "The Carver’s Inn"))
   expect figures(tab) == ["Day 1", "Record 19"] and rival(tab) == "Your friend lasted 19 days."
-  melt_all(tab, long_way[..1])
+  melt_all(tab, brides_long_way[..1])
   tab.click("Hotels")
   expect listed(tab).size == 8 and tab.texts(css(".score"))[7..] == ["Best: 2 days"]
 }
@@ -305,8 +291,8 @@ test "a friend's carved hotel is listed once, even before the first move" {
 test "a plain link lists no hotel, and nor does a challenge at a date or at one of the seven" {
   set_time_limit(120s)
   tab = open_page(address: "/?sentence=she+splays")
-  tab.visit(eight_days)
-  tab.visit(five_days)
+  tab.visit(eight_day_challenge)
+  tab.visit(five_day_challenge)
   tab.click("Hotels")
   expect listed(tab).size == 7
 }

@@ -1,3 +1,4 @@
+import ./samples { hotel_under }
 import ./sentence { written }
 
 fn opening_of(text: Str) -> Text? { written((try for_sentence(text)).found.lines[0]) }
@@ -14,7 +15,7 @@ test "a sentence may have 44 letters, but not 45" {
 }
 
 test "a carved sentence has its own week of weather, and a record that runs to closing day" {
-  record = (for_sentence("She swings the gold crowns") else panic("it reads properly")).found
+  record = hotel_under("She swings the gold crowns").found
   expect record.forecast == Forecast("--L-R--")
   expect record.is_over()
 }
@@ -31,6 +32,6 @@ test "the hotels that players have saved seasons at keep their weather and their
     ("THE GHOSTS PLANTED WHEAT FOR YOUR CRANES", "-RR-LL-", 19),
     ("MANY SPARKLING PLANETS STARTLED YOUR FRIENDS", "LLR-LRL", 26),
   )
-  record = (for_sentence(text) else panic("it reads properly")).found
+  record = hotel_under(text).found
   expect record.forecast == Forecast(symbols) and record.day() >= days
 }

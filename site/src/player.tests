@@ -1,29 +1,97 @@
-// Steps that the page's tests share.
+// What the page's tests do and read, as a player would. samples.tests has the hotels that they use.
 import clock { FakeClock }
 import json
-import test_tabs { BoundingBox, BrowserTab, css, open_blank_tab, open_tab, wait }
+import test_tabs { BoundingBox, BrowserTab, css, open_blank_tab, wait }
 import time { Date }
-import ./hotels
 import ./ledger { Ledger }
-import ./season { Season, allowed_melts }
+import ./samples { strangers_short_way }
+import ./season { Season }
 import ./sentence { Melt, Word }
 
-pub fn open_page(address: Str = "/", browser: Str = "tab") -> BrowserTab {
-  tab = open_tab(address, browser: browser)
+pub const london = "Europe/London"
+
+// Tabs that name the same browser share its storage. A touch screen has a width and a height.
+pub fn open_page(
+  address: Str = "/",
+  browser: Str = "tab",
+  zone: Str = "UTC",
+  touch_screen: (Int, Int)? = none,
+) -> BrowserTab {
+  tab = open_blank_tab(browser: browser)
+  tab.set_time_zone(zone)
+  if touch_screen is some((width, height)) {
+    tab.add_touch_screen()
+    tab.resize(width, height)
+  }
+
+  tab.visit(address)
   tab.set_frame_rate(2)
   tab
+}
+
+pub fn open_touch_screen(address: Str, width: Int, height: Int) -> BrowserTab {
+  open_page(address: address, zone: london, touch_screen: (width, height))
+}
+
+pub fn clock_at(moment: Str) -> FakeClock {
+  FakeClock { ms: (time.parse(moment) else panic("it's a timestamp")).ms() }
+}
+
+// A hidden tab has no frames to draw, so hours can pass quickly.
+pub fn look_away(tab: BrowserTab, time: Duration) {
+  tab.hide()
+  wait(time)
+  tab.show()
 }
 
 pub fn over_the_door(tab: BrowserTab) -> Text {
   (tab.attribute(css("canvas"), "aria-label") else "").trim_prefix("Over the door: ")
 }
 
+// Today's number and the record, as in ["Day 2", "Record 12"].
+pub fn figures(tab: BrowserTab) -> List<Text> { tab.texts(css(".today, .record")) }
+
+pub fn dateline(tab: BrowserTab) -> List<Text> { tab.texts(css(".dateline")) }
+
+// Closing day's stamp and streak, as in ["Plain stamp.", "Streak 1"].
+pub fn award(tab: BrowserTab) -> List<Text> { tab.texts(css(".award b, .award .streak")) }
+
+// Opens Hotels, reads each one's score, and closes it again.
+pub fn scores(tab: BrowserTab) -> List<Text> {
+  tab.click("Hotels")
+  found = tab.texts(css(".score"))
+  tab.click("Close")
+  found
+}
+
+pub fn visit(tab: BrowserTab, hotel: Str) {
+  tab.click("Hotels")
+  tab.click(css(".brochure b", text: hotel))
+}
+
+pub fn carve(tab: BrowserTab, text: Str) {
+  tab.click("Carve your own")
+  tab.type("Your sentence", text)
+  tab.click("Open the hotel")
+}
+
+pub fn open_book(tab: BrowserTab) {
+  tab.click("Hotels")
+  tab.click("Guest book")
+}
+
+// Each piece is named as a hint names it.
+pub fn melt_all(tab: BrowserTab, pieces: [Text]) {
+  for piece in pieces { tab.click("Melt {piece}") }
+}
+
 // Melts the first hotel's sentence into a dead end, on day 5.
-pub fn close_early(tab: BrowserTab) {
-  tab.click("Melt S, letter 1 of SPLAYS")
-  tab.click("Melt L, letter 2 of PLAYS")
-  tab.click(css(".pieces button:nth-child(22)"))  // This is the second THE.
-  tab.click("Melt the word STRINGS")
+pub fn close_early(tab: BrowserTab) { melt_all(tab, strangers_short_way) }
+
+// Melts what the hint on the desk says to.
+pub fn follow_hint(tab: BrowserTab) {
+  advice = tab.texts(css(".note strong"))[0]
+  tab.click("Melt {advice.trim_prefix("Try ").trim_suffix(".")}")
 }
 
 // The buttons are in reading order, with each word's after its letters.
@@ -35,54 +103,6 @@ pub fn click_piece(tab: BrowserTab, line: [Word], melt: Melt) {
 
 pub fn play(tab: BrowserTab, season: Season) {
   for day, melt in season.melts { click_piece(tab, season.lines[day], melt) }
-}
-
-pub fn visit(tab: BrowserTab, hotel: Str) {
-  tab.click("Hotels")
-  tab.click(css(".brochure b", text: hotel))
-}
-
-// A page's clock starts on this date, at 09:00 UTC.
-pub const first_of_march = Date { year: 2027, month: 3, day: 1 }
-
-pub fn march(day: Int) -> Season { hotels.for_date(first_of_march.with_day(day)).found }
-
-pub fn clock_at(moment: Str) -> FakeClock {
-  FakeClock { ms: (time.parse(moment) else panic("it's a timestamp")).ms() }
-}
-
-pub fn open_page_in(zone: Str, address: Str = "/") -> BrowserTab {
-  tab = open_blank_tab(browser: zone)
-  tab.set_time_zone(zone)
-  tab.visit(address)
-  tab.set_frame_rate(2)
-  tab
-}
-
-// A hidden tab has no frames to draw, so hours can pass quickly.
-pub fn look_away(tab: BrowserTab, time: Duration) {
-  tab.hide()
-  wait(time)
-  tab.show()
-}
-
-pub fn carve(tab: BrowserTab, text: Str) {
-  tab.click("Carve your own")
-  tab.type("Your sentence", text)
-  tab.click("Open the hotel")
-}
-
-// Takes a whole word wherever it can, and so closes the hotel soon.
-pub fn hasty(record: Season) -> Season {
-  var season = record.back_to(1)
-  loop {
-    choices = allowed_melts(season.sentence(), season.weather())
-    season =
-      season.after([choices.first_where(it => it is :word(_)) else choices.first() else break])
-  }
-
-  expect season.day() < record.day()
-  season
 }
 
 // Puts a date's season in the ledger, as another tab would.
@@ -97,16 +117,6 @@ pub fn finish(tab: BrowserTab, date: Date, season: Season) {
   last = season.melts.size - 1
   play_elsewhere(tab, date, season.back_to(last + 1))
   click_piece(tab, season.lines[last], season.melts[last])
-}
-
-pub fn open_touch_screen(address: Str, width: Int, height: Int) -> BrowserTab {
-  tab = open_blank_tab()
-  tab.set_time_zone("Europe/London")
-  tab.add_touch_screen()
-  tab.resize(width, height)
-  tab.visit(address)
-  tab.set_frame_rate(2)
-  tab
 }
 
 // Taps the middle of a part of the window, whatever is there by now.

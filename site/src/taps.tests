@@ -1,16 +1,13 @@
 // A tap that's aimed at something else never takes help.
 import json
 import test_tabs { BoundingBox, BrowserTab, css, wait }
-import ./friend { eight_days, short_way }
 import ./almanac { first_date }
 import ./guest_book { GuestBook }
 import ./hotels
-import ./player { clock_at, open_page, open_touch_screen, play_elsewhere, tap_where }
-import ./record { melt_all }
+import ./player { clock_at, melt_all, open_page, open_touch_screen, play_elsewhere, tap_where }
+import ./samples { eight_day_challenge, march_hotel, march_short_way }
 
 with test_tabs
-
-const march_hotel = "/?date=2027-03-01"
 
 const sixteen_days: List<Text> = [
   "K, letter 5 of SPARKS",
@@ -41,7 +38,7 @@ test "a second tap where Undo was takes no hint, so the stamp can turn gold" {
   (width, height, pause) =
     each((390, 844, 700ms), (390, 844, 3s), (412, 915, 700ms), (390, 664, 700ms))
   tab = open_touch_screen(march_hotel, width, height)
-  melt_all(tab, short_way)
+  melt_all(tab, march_short_way)
   tab.focus("Undo")  // This scrolls to it.
   undo = tab.bounding_box("Undo")
   tap_where(tab, undo)
@@ -54,7 +51,7 @@ test "a second tap where Undo was takes no hint, so the stamp can turn gold" {
 test "a tap on Hint itself, just after Undo, is help" {
   set_time_limit(180s)
   tab = open_touch_screen(march_hotel, 390, 844)
-  melt_all(tab, short_way)
+  melt_all(tab, march_short_way)
   tab.tap("Undo")
   wait(700ms)
   tab.tap("Hint")
@@ -76,12 +73,12 @@ test "at any width, Hint is out of reach of every place that Undo or Start over 
   tab = if each(true, false) {
     open_touch_screen(march_hotel, 390, 844)
   } else {
-    open_page(address: eight_days)
+    open_page(address: eight_day_challenge)
   }
 
   var hints = Map<Int, List<BoundingBox>>(), ways_back = Map<Int, List<BoundingBox>>()
   for day in 1..=8 {
-    if day > 1 { tab.click("Melt {short_way[day - 2]}") }
+    if day > 1 { tab.click("Melt {march_short_way[day - 2]}") }
     if day == 4 { tab.click("Hint") }
     if day is not (1 | 4 | 7 | 8) { continue }
     for width in [280, 320, 360, 390, 412, 480, 667, 760, 761, 844, 1050, 1051, 1280, 1920] {

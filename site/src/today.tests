@@ -1,15 +1,15 @@
 // The hotel of the day, as the page shows it.
 import test_tabs { BrowserTab, css, wait }
 import ./player {
-  carve, clock_at, close_early, look_away, march, open_page, open_page_in, over_the_door, play,
+  carve, clock_at, close_early, dateline, figures, follow_hint, london, look_away, open_page,
+  over_the_door, play,
 }
+import ./samples { march, march_hotel }
 import ./sentence { written }
 
 with test_tabs
 
 const sparks = "THE SPARKS ARE STREAMING FROM THE HEARTHS"
-
-fn dateline(tab: BrowserTab) -> List<Text> { tab.texts(css(".dateline")) }
 
 fn week(tab: BrowserTab) -> Text {
   days = tab.texts(css(".calendar li"))[..7]
@@ -18,18 +18,17 @@ fn week(tab: BrowserTab) -> Text {
 
 test "Today's hotel opens the date's, and a hint each day reaches its record" {
   set_time_limit(180s)
-  tab = open_page_in("Europe/London")
+  tab = open_page(zone: london)
   expect dateline(tab).is_empty()
   tab.click("Today’s hotel")
   expect dateline(tab) == ["The Wayside Inn, 1 March 2027"] and over_the_door(tab) == sparks
-  expect tab.address() == "/?date=2027-03-01"
+  expect tab.address() == march_hotel
   record = march(1).day()
-  expect record >= 12 and tab.texts(css(".today, .record")) == ["Day 1", "Record {record}"]
+  expect record >= 12 and figures(tab) == ["Day 1", "Record {record}"]
 
   for _ in 1..record {
     tab.click("Hint")
-    advice = tab.texts(css(".note strong"))[0]
-    tab.click("Melt {advice.trim_prefix("Try ").trim_suffix(".")}")
+    follow_hint(tab)
   }
 
   expect tab.has_text(css(".desk .note"), "closes after {record} days. That equals the record!")
@@ -43,20 +42,20 @@ test "Today's hotel opens the date's, and a hint each day reaches its record" {
 
 test "days later in Tokyo, with other games saved, the address gives the same puzzle" {
   set_time_limit(180s)
-  london = open_page_in("Europe/London", address: "/?date=2027-03-01")
-  expect (over_the_door(london), week(london))
+  in_london = open_page(address: march_hotel, zone: london)
+  expect (over_the_door(in_london), week(in_london))
     == (sparks, "left left right right right Cloudy Cloudy")
-  london.close()
+  in_london.close()
   wait(96h)
 
-  tokyo = open_page_in("Asia/Tokyo")
-  close_early(tokyo)
-  carve(tokyo, sparks)
-  tokyo.click("Today’s hotel")
-  expect tokyo.address() == "/?date=2027-03-05"
-  play(tokyo, march(5).back_to(2))
-  tokyo.visit("/?date=2027-03-01")
-  expect (over_the_door(tokyo), week(tokyo))
+  in_tokyo = open_page(browser: "tokyo", zone: "Asia/Tokyo")
+  close_early(in_tokyo)
+  carve(in_tokyo, sparks)
+  in_tokyo.click("Today’s hotel")
+  expect in_tokyo.address() == "/?date=2027-03-05"
+  play(in_tokyo, march(5).back_to(2))
+  in_tokyo.visit(march_hotel)
+  expect (over_the_door(in_tokyo), week(in_tokyo))
     == (sparks, "left left right right right Cloudy Cloudy")
 }
 
@@ -74,7 +73,7 @@ test "carving today's sentence opens The Carver's Inn, with its own weather and 
   tab.click("Today’s hotel")
   expect tab.texts(css(".today")) == ["Day 3"]
   tab.visit("/")
-  expect tab.texts(css(".today")) == ["Day 3"] and tab.address() == "/?date=2027-03-01"
+  expect tab.texts(css(".today")) == ["Day 3"] and tab.address() == march_hotel
   tab.click("Hotels")
   expect tab.texts(css(".score"))[7..] == ["Best: 2 days"]
   expect tab.count(css(".brochure [aria-current=true]")) == 0
@@ -87,7 +86,7 @@ test "midnight leaves the season alone, and Today's hotel moves on"
   tab.click("Today’s hotel")
   play(tab, march(1).back_to(2))
   look_away(tab, 3m)
-  expect over_the_door(tab) == written(march(1).lines[1]) and tab.address() == "/?date=2027-03-01"
+  expect over_the_door(tab) == written(march(1).lines[1]) and tab.address() == march_hotel
 
   tab.click("Today’s hotel")
   expect dateline(tab) == ["The Wayside Inn, 2 March 2027"]

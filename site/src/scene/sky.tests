@@ -3,6 +3,7 @@ import test_tabs { BoundingBox, BrowserTab, css, wait }
 import ../hotels
 import ../ledger { Ledger }
 import ../player { click_piece, open_page }
+import ../samples { hotel_under }
 import ../weather { Weather }
 
 with test_tabs
@@ -56,7 +57,7 @@ test "under either sun and however the words wrap, rays fall on lit words and on
     "she swings the gold crowns",
     "{"o ".repeat(42)}go",  // This takes two rows even on the wide stage.
   ] {
-    season = (hotels.for_sentence(text) else panic("it reads properly")).found
+    season = hotel_under(text).found
     for sun in [Weather.left_sun, :right_sun] {
       var ledger = Ledger {}
       ledger.note(season.back_to(1 + (season.forecast.days.find(sun) else panic("it shines"))))

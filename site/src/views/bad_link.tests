@@ -1,5 +1,6 @@
 import test_tabs { BrowserTab, css, wait }
-import ../player { open_page, open_page_in, over_the_door, visit }
+import ../player { dateline, london, open_page, over_the_door, visit }
+import ../samples { march_hotel }
 
 with test_tabs
 
@@ -82,7 +83,7 @@ const not_a_date = "That’s not a date. A date is written like 2027-03-01."
 
 test "a date that isn't open leaves the first hotel on show, and says why" {
   set_time_limit(180s)
-  tab = open_page_in("Europe/London")
+  tab = open_page(zone: london)
   for (query, reason) in [
     ("2027-03-03", "The hotel for 3 March 2027 is not yet open."),
     ("9999-12-31", "The hotel for 31 December 9999 is not yet open."),
@@ -100,14 +101,14 @@ test "a date that isn't open leaves the first hotel on show, and says why" {
 
 test "any date from the first through tomorrow opens, and wins over a sentence" {
   set_time_limit(180s)
-  tab = open_page_in("Europe/London")
+  tab = open_page(zone: london)
   for (query, date) in [
     ("2027-03-02", "2 March 2027"),
     ("2027-01-01&sentence=she+splays", "1 January 2027"),
     ("2027-02-28&sentence=zz", "28 February 2027"),
   ] {
     tab.visit("/?date={query}")
-    expect message(tab).is_empty() and tab.texts(css(".dateline")) == ["The Wayside Inn, {date}"]
+    expect message(tab).is_empty() and dateline(tab) == ["The Wayside Inn, {date}"]
     expect tab.address() == "/?date={query.cut('&').0}"
   }
 
@@ -119,11 +120,11 @@ test "any date from the first through tomorrow opens, and wins over a sentence" 
 
 test "Honolulu is a day behind, and a bad link there opens the last date that was chosen" {
   set_time_limit(120s)
-  tab = open_page_in("Pacific/Honolulu")
+  tab = open_page(zone: "Pacific/Honolulu")
   tab.click("Today’s hotel")
   expect tab.address() == "/?date=2027-02-28"
-  tab.visit("/?date=2027-03-01")
-  expect message(tab).is_empty() and tab.address() == "/?date=2027-03-01"
+  tab.visit(march_hotel)
+  expect message(tab).is_empty() and tab.address() == march_hotel
   tab.visit("/?date=2027-03-02")
   expect message(tab) == [shut, "The hotel for 2 March 2027 is not yet open."]
   expect tab.address() == "/?date=2027-02-28"

@@ -1,15 +1,8 @@
 import test_tabs { BrowserTab, css }
-import ../hotels
-import ../player { close_early, open_page, over_the_door, play, visit }
+import ../player { carve, close_early, figures, open_page, over_the_door, play, scores, visit }
+import ../samples { hotel_under, typed_link }
 
 with test_tabs
-
-fn scores(tab: BrowserTab) -> List<Text> {
-  tab.click("Hotels")
-  found = tab.texts(css(".score"))
-  tab.click("Close")
-  found
-}
 
 test "each hotel is found as it was left, even after a reload" {
   tab = open_page()
@@ -18,16 +11,14 @@ test "each hotel is found as it was left, even after a reload" {
   tab.click("Melt G, letter 1 of GOLD")
   tab.reload()
   expect over_the_door(tab) == "THESE OLD PLOVERS NEVER SWING THERE"
-  expect tab.texts(css(".today, .record")) == ["Day 2", "Record 14"]
+  expect figures(tab) == ["Day 2", "Record 14"]
   visit(tab, "The Stranger’s Rest")
   expect over_the_door(tab) == "THE STRANGER PLAYS THE STRINGS"
 }
 
 test "a carved sentence can be found again after moving on" {
   tab = open_page()
-  tab.click("Carve your own")
-  tab.type("Your sentence", "she splays")
-  tab.click("Open the hotel")
+  carve(tab, "she splays")
   tab.click("Melt S, letter 1 of SHE")
   visit(tab, "Plover Lodge")
   tab.reload()
@@ -43,8 +34,8 @@ test "each hotel that's been played is listed once, and is found as it was left"
   tab = open_page()
   var left = Map<Text, Text>()
   for text in texts {
-    tab.visit("/?sentence={text.replace(" ", "+")}")
-    play(tab, (hotels.for_sentence(text) else panic("it reads properly")).found.back_to(2))
+    tab.visit(typed_link(text))
+    play(tab, hotel_under(text).found.back_to(2))
     left[text] = over_the_door(tab)
   }
 
@@ -75,8 +66,8 @@ test "closing day leads on to the next hotel" {
 test "the last hotel leads on to the first, and so does a carved one" {
   set_time_limit(120s)
   text = each("many sparkling planets startled your friends", "sting")
-  tab = open_page(address: "/?sentence={text.replace(" ", "+")}")
-  play(tab, (hotels.for_sentence(text) else panic("it reads properly")).found)
+  tab = open_page(address: typed_link(text))
+  play(tab, hotel_under(text).found)
   tab.click("Next hotel")
   expect over_the_door(tab) == "THE STRANGER SPLAYS THE STRINGS"
 }
@@ -95,7 +86,7 @@ test "each hotel brings its own record, and leaves the last one's hint or refusa
   tab.click("Melt G, letter 1 of GOLD")
   tab.click("Start over")
   expect over_the_door(tab) == "THESE GOLD PLOVERS NEVER SWING THERE"
-  expect tab.texts(css(".today, .record")) == ["Day 1", "Record 14"]
+  expect figures(tab) == ["Day 1", "Record 14"]
 }
 
 test "Undo and Start over last through a reload" {

@@ -1,5 +1,5 @@
 import test_tabs { css }
-import ../player { open_page, visit }
+import ../player { figures, open_page, visit }
 
 with test_tabs
 
@@ -7,7 +7,7 @@ test "the calendar shows today, the record and the weather up to it" {
   tab = open_page()
   tab.click("Melt S, letter 1 of SPLAYS")
   tab.click("Melt the word STRINGS")  // This is refused, and so costs no day.
-  expect tab.texts(css(".today, .record")) == ["Day 2", "Record 12"]
+  expect figures(tab) == ["Day 2", "Record 12"]
   expect tab.texts(css(".calendar [aria-current=true]")) == ["2 Cloudy"]
   expect tab.texts(css(".calendar .past")) == ["1 Cloudy"]
   expect tab.count(css(".calendar li")) == 12

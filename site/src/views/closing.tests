@@ -1,6 +1,7 @@
 import test_tabs { BrowserTab, css }
 import ../hotels
-import ../player { click_piece, close_early, open_page, over_the_door, play, visit }
+import ../player { click_piece, close_early, figures, open_page, over_the_door, play, visit }
+import ../samples { hotel_under, typed_link }
 import ../search { longest_from }
 
 with test_tabs
@@ -59,11 +60,11 @@ test "a carved sentence's record can be beaten, and the desk says so" {
 
   // The page's own search finds 21 days for this one, and a wider search finds 23.
   text = "these cold beasts startled their planets there"
-  hotel = hotels.for_sentence(text) else panic("it reads properly")
+  hotel = hotel_under(text)
   better = longest_from(hotel.opening(), width: 1500)
-  tab = open_page(address: "/?sentence={text.replace(" ", "+")}")
+  tab = open_page(address: typed_link(text))
   play(tab, better.back_to(22))
-  expect tab.texts(css(".today, .record")) == ["Day 22", "Record 22"]
+  expect figures(tab) == ["Day 22", "Record 22"]
   expect tab.texts(css(".calendar [aria-current=true]")) == ["22 Cloudy"]
 
   click_piece(tab, better.lines[21], better.melts[21])

@@ -1,10 +1,10 @@
 import json
 import random
 import test_tabs { BrowserTab, css, in_row }
-import ../hotels
 import ../ledger { Ledger }
-import ../player { close_early, open_page, over_the_door, visit }
+import ../player { carve, close_early, open_page, over_the_door, visit }
 import ../poem { in_sentence_case }
+import ../samples { hotel_under }
 import ../season { Season, allowed_melts }
 import ../sentence { written }
 
@@ -50,9 +50,7 @@ test "a best poem can be read and copied after Start over" {
 test "a carved hotel's best poem can be read from another hotel, though it never closed" {
   set_time_limit(120s)
   tab = open_page()
-  tab.click("Carve your own")
-  tab.type("Your sentence", "she splays")
-  tab.click("Open the hotel")
+  carve(tab, "she splays")
   tab.click("Melt S, letter 1 of SHE")
   visit(tab, "Plover Lodge")
   tab.click("Hotels")
@@ -84,7 +82,7 @@ test "every best of two days or more has its own poem, and reading it changes no
     ("these gold plovers never swing there", 30),
     ("four cold beasts feast there", 3),
   ] {
-    hotel = hotels.for_sentence(text) else panic("it reads properly")
+    hotel = hotel_under(text)
     best = wander(hotel.opening(), days, edit dice)
     ledger.note(best)
     ledger.note(wander(hotel.opening(), min(days, 2), edit dice))

@@ -3,17 +3,11 @@ import test_tabs { BrowserTab, css, wait }
 import ../challenges { Challenges }
 import ../guest_book { GuestBook }
 import ../ledger { Ledger }
-import ../player {
-  carve, clock_at, finish, first_of_march, hasty, look_away, march, open_page, over_the_door, play,
-}
+import ../player { carve, clock_at, finish, look_away, open_book, open_page, over_the_door, play }
+import ../samples { first_of_march, hasty, march, march_hotel }
 import ../stay { Stay }
 
 with test_tabs
-
-fn open_book(tab: BrowserTab) {
-  tab.click("Hotels")
-  tab.click("Guest book")
-}
 
 fn heading(tab: BrowserTab) -> List<Text> { tab.texts(css(".guest-book h3, .guest-book .streak")) }
 
@@ -57,7 +51,7 @@ test "the guest book opens any date from the first through today" {
 
 test "the guest book has the date's best and its poem, and not the carved hotel's" {
   set_time_limit(120s)
-  tab = open_page(address: "/?date=2027-03-01")
+  tab = open_page(address: march_hotel)
   play(tab, march(1).back_to(3))
   carve(tab, "the sparks are streaming from the hearths")
   tab.click("Melt S, letter 1 of SPARKS")

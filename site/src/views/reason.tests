@@ -1,13 +1,11 @@
 import random
 import test_tabs { BoundingBox, BrowserTab, css, wait }
-import ../player { march, open_touch_screen, tap_where }
-import ../record { figures }
+import ../player { figures, open_touch_screen, tap_where }
+import ../samples { march, march_hotel }
 import ../scene/layout { lay_out }
 import ../season { refusal }
 
 with test_tabs
-
-const march_hotel = "/?date=2027-03-01"
 
 fn ice(tab: BrowserTab) -> List<BoundingBox> { tab.bounding_boxes(css(".pieces button")) }
 

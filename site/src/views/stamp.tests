@@ -1,21 +1,17 @@
 import test_tabs { BrowserTab, css }
 import ../player {
-  carve, click_piece, clock_at, close_early, finish, first_of_march, hasty, look_away, march,
-  open_page, open_page_in, play,
+  award, carve, click_piece, clock_at, close_early, finish, london, look_away, open_page, play,
 }
+import ../samples { first_of_march, hasty, march, march_hotel }
 import ../sentence { written }
 
 with test_tabs
-
-const todays = "/?date=2027-03-01"
-
-fn award(tab: BrowserTab) -> List<Text> { tab.texts(css(".award b, .award .streak")) }
 
 fn says(tab: BrowserTab, text: Str) -> Bool { tab.has_text(css(".verdict"), text) }
 
 test "a plain stamp turns gold on its date, and a later hint doesn't take that back" {
   set_time_limit(180s)
-  tab = open_page_in("Europe/London", address: todays)
+  tab = open_page(address: march_hotel, zone: london)
   play(tab, hasty(march(1)))
   expect award(tab) == ["Plain stamp.", "Streak 1"] and says(tab, "For gold, last as long")
   expect tab.count(css(".plain-stamp")) == 1
@@ -33,7 +29,7 @@ test "a plain stamp turns gold on its date, and a later hint doesn't take that b
 
 test "any help at that hotel keeps its stamp plain, even after a reload" {
   set_time_limit(180s)
-  tab = open_page(address: todays)
+  tab = open_page(address: march_hotel)
   match each("button", "key", "reveal") {
     "button" => tab.click("Hint")
     "key" => tab.press("h")
@@ -50,9 +46,9 @@ test "any help at that hotel keeps its stamp plain, even after a reload" {
 
 test "help in another tab counts, even if this one was frozen and never heard of it" {
   set_time_limit(120s)
-  tab = open_page(address: todays)
+  tab = open_page(address: march_hotel)
   is_frozen = each(false, true)
-  other = open_page(address: todays, browser: if is_frozen { "elsewhere" } else { "tab" })
+  other = open_page(address: march_hotel, browser: if is_frozen { "elsewhere" } else { "tab" })
   other.click("Hint")
   tab.store(:local, "guest_book", other.stored(:local, "guest_book"), is_heard: false)
   finish(tab, first_of_march, march(1))
@@ -74,7 +70,7 @@ test "help at other hotels doesn't count, even under the same sentence" {
 test "a season that closes after midnight earns no stamp"
     with Clock = clock_at("2027-03-01T23:58:00Z") {
   set_time_limit(120s)
-  (tab, season) = (open_page(address: todays), hasty(march(1)))
+  (tab, season) = (open_page(address: march_hotel), hasty(march(1)))
   play(tab, season.back_to(2))
   look_away(tab, 3m)
   for i in 1..season.melts.size { click_piece(tab, season.lines[i], season.melts[i]) }
@@ -97,7 +93,7 @@ test "tomorrow's hotel is stamped only if a melt closes it again tomorrow" {
 
 test "a plain stamp stays plain once its date has passed, and the streak then runs out" {
   set_time_limit(120s)
-  tab = open_page(address: todays)
+  tab = open_page(address: march_hotel)
   finish(tab, first_of_march, hasty(march(1)))
   look_away(tab, 15h)
   finish(tab, first_of_march, march(1))

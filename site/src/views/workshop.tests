@@ -1,5 +1,5 @@
-import test_tabs { BrowserTab, css, open_tab }
-import ../player { open_page, over_the_door, visit }
+import test_tabs { BrowserTab, css }
+import ../player { carve, figures, open_page, over_the_door, visit }
 
 with test_tabs
 
@@ -28,21 +28,17 @@ test "a sentence that can't be played is turned away, with the reason" {
 
 test "a carved sentence gets a record, and its address opens it for a friend" {
   tab = open_page()
-  tab.click("Carve your own")
-  tab.type("Your sentence", "She splays.")
-  tab.click("Open the hotel")
+  carve(tab, "She splays.")
   tab.click("Melt S, letter 1 of SHE")
-  expect tab.texts(css(".today, .record")) == ["Day 2", "Record 4"]
-  expect over_the_door(open_tab(tab.address(), browser: "friend")) == "SHE SPLAYS"
+  expect figures(tab) == ["Day 2", "Record 4"]
+  expect over_the_door(open_page(address: tab.address(), browser: "friend")) == "SHE SPLAYS"
   expect over_the_door(open_page()) == "HE SPLAYS"
 }
 
 test "the address still opens a carved sentence for a friend, on the carver's next visit" {
   set_time_limit(120s)
   tab = open_page()
-  tab.click("Carve your own")
-  tab.type("Your sentence", "She splays.")
-  tab.click("Open the hotel")
+  carve(tab, "She splays.")
   expect over_the_door(open_page(address: open_page().address(), browser: "friend")) == "SHE SPLAYS"
 }
 
