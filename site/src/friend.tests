@@ -61,7 +61,7 @@ test "a frozen tab sends the best that another tab has set since" {
   expect tab.is_visible("The link is copied, with your best of 12 days.")
 }
 
-test "case 1: a link brings the score to its own hotel, where it stays" {
+test "a link brings the score to its own hotel, where it stays" {
   set_time_limit(180s)
   sender = open_page(browser: "sender")
   close_early(sender)
@@ -83,7 +83,7 @@ test "case 1: a link brings the score to its own hotel, where it stays" {
   }
 }
 
-test "case 2: closing day says that the friend tied, and then that they won" {
+test "closing day says that the friend tied, and then that they won" {
   set_time_limit(180s)
   tab = open_page(address: five_day_challenge)
   close_early(tab)
@@ -94,7 +94,7 @@ test "case 2: closing day says that the friend tied, and then that they won" {
   expect rival(tab) == "Your friend lasted 5 days. You beat your friend by 7 days!"
 }
 
-test "case 3: a link has the sender's best, and a shorter one doesn't replace it" {
+test "a link has the sender's best, and a shorter one doesn't replace it" {
   set_time_limit(180s)
   sender = open_page(browser: "sender")
   play(sender, hotels.all()[0].found)
@@ -113,7 +113,7 @@ test "case 3: a link has the sender's best, and a shorter one doesn't replace it
 
 const brides_sentence = "THE BRIDES STRAINED THEIR BRANDS NEAR THE COASTS"
 
-test "case 4: a friend who outlasted the search has the record, which isn't the player's best" {
+test "a friend who outlasted the search has the record, which isn't the player's best" {
   set_time_limit(180s)
   sender = open_page(browser: "sender")
   carve(sender, brides_sentence)
@@ -151,7 +151,7 @@ test "hints and closing day go by a friend's record, until the player equals it"
   expect rival(tab) == "Your friend lasted 19 days. You tied with your friend."
 }
 
-test "case 5: a date's challenge leaves the season alone, and its stamp can still be gold" {
+test "a date's challenge leaves the season alone, and its stamp can still be gold" {
   set_time_limit(180s)
   sender = open_page(browser: "sender")
   sender.click("Today’s hotel")
@@ -173,7 +173,7 @@ test "case 5: a date's challenge leaves the season alone, and its stamp can stil
   expect rival(tab) == "Your friend lasted 8 days. You beat your friend by 8 days!"
 }
 
-test "case 6: a challenge for a date that isn't open isn't kept for later"
+test "a challenge for a date that isn't open isn't kept for later"
     with Clock = clock_at("2027-02-27T09:00:00Z") {
   set_time_limit(120s)
   tab = open_page(address: eight_day_challenge, zone: london)

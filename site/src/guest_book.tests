@@ -61,7 +61,7 @@ fn closes(event: Event, date: Int, endings: [Ending]) -> Bool {
 }
 
 // The dates come in any order, so the clock often goes back.
-test "the book agrees with the ticket's words, read over the whole history" (events: List<Event>) {
+test "the stamps agree with the rules, read over the whole history of play" (events: List<Event>) {
   var book = GuestBook()
   for event in events {
     match event {

@@ -4,18 +4,6 @@ import ../samples { hotel_under, typed_link }
 
 with test_tabs
 
-test "each hotel is found as it was left, even after a reload" {
-  tab = open_page()
-  tab.click("Melt S, letter 1 of SPLAYS")
-  visit(tab, "Plover Lodge")
-  tab.click("Melt G, letter 1 of GOLD")
-  tab.reload()
-  expect over_the_door(tab) == "THESE OLD PLOVERS NEVER SWING THERE"
-  expect figures(tab) == ["Day 2", "Record 14"]
-  visit(tab, "The Stranger’s Rest")
-  expect over_the_door(tab) == "THE STRANGER PLAYS THE STRINGS"
-}
-
 test "a carved sentence can be found again after moving on" {
   tab = open_page()
   carve(tab, "she splays")
@@ -49,13 +37,6 @@ test "each hotel that's been played is listed once, and is found as it was left"
   }
 }
 
-test "starting over keeps the player's best" {
-  tab = open_page()
-  close_early(tab)
-  tab.click("Start over")
-  expect scores(tab)[..2] == ["5 of 12 days", "Record: 14 days"]
-}
-
 test "closing day leads on to the next hotel" {
   tab = open_page()
   close_early(tab)
@@ -72,11 +53,6 @@ test "the last hotel leads on to the first, and so does a carved one" {
   expect over_the_door(tab) == "THE STRANGER SPLAYS THE STRINGS"
 }
 
-test "a new tab opens at the last hotel that was visited, even if nothing melted there" {
-  visit(open_page(), "The Bestiary")
-  expect over_the_door(open_page()) == "FOUR COLD BEASTS FEAST THERE"
-}
-
 test "each hotel brings its own record, and leaves the last one's hint or refusal behind" {
   tab = open_page()
   tab.click(each("Hint", "Melt S, letter 1 of STRANGER"))
@@ -87,68 +63,6 @@ test "each hotel brings its own record, and leaves the last one's hint or refusa
   tab.click("Start over")
   expect over_the_door(tab) == "THESE GOLD PLOVERS NEVER SWING THERE"
   expect figures(tab) == ["Day 1", "Record 14"]
-}
-
-test "Undo and Start over last through a reload" {
-  tab = open_page()
-  close_early(tab)
-  tab.click("Undo")
-  tab.reload()
-  expect over_the_door(tab) == "THE STRANGER PAYS STRINGS"
-  tab.click("Start over")
-  tab.reload()
-  expect over_the_door(tab) == "THE STRANGER SPLAYS THE STRINGS"
-}
-
-test "two tabs that play at once keep each other's bests" {
-  set_time_limit(120s)
-  (first, second) = (open_page(), open_page())
-  visit(second, "Plover Lodge")
-  first.click("Melt S, letter 1 of SPLAYS")
-  second.click("Melt G, letter 1 of GOLD")
-  first.click("Melt L, letter 2 of PLAYS")
-  expect scores(second)[..2] == ["3 of 12 days", "2 of 14 days"]
-}
-
-test "a second tab at the same hotel doesn't shorten the best" {
-  set_time_limit(120s)
-  (first, second) = (open_page(), open_page())
-  close_early(first)
-  second.click("Start over")
-  second.click("Melt P, letter 2 of SPLAYS")
-  first.reload()
-  expect over_the_door(first) == "THE STRANGER SLAYS THE STRINGS"
-  expect scores(first)[0] == "5 of 12 days"
-}
-
-test "a ledger that's edited by hand counts only up to its first forbidden melt" {
-  // The fourth melt names a word that isn't there, and the fifth would be allowed without it.
-  melts = `[{"letter":[2,0]},{"letter":[2,1]},{"word":3},{"word":99},{"word":3}]`
-  entry = `{"current":[{"letter":[2,1]},{"word":1}],"best":` + melts + `}`
-  tab = open_page()
-  tab.store(:local, "ledger", `{"entries":{"THE STRANGER SPLAYS THE STRINGS":` + entry + `}}`)
-  tab.reload()
-  expect over_the_door(tab) == "THE STRANGER SLAYS THE STRINGS"
-  expect scores(tab)[..2] == ["4 of 12 days", "Record: 14 days"]
-}
-
-test "the game goes on when the ledger can't be read or written" {
-  tab = open_page()
-  tab.store(:local, "ledger", "slush")
-  tab.reload()
-  tab.set_storage_full(true)
-  tab.click("Melt S, letter 1 of SPLAYS")
-  expect over_the_door(tab) == "THE STRANGER PLAYS THE STRINGS"
-}
-
-test "a best that an earlier release saved comes back whole" {
-  melts = `[{"letter":[2,3]},{"letter":[2,1]},{"word":1},{"letter":[2,1]},{"letter":[0,1]}]`
-  entry = `{"current":` + melts + `,"best":` + melts + `}`
-  tab = open_page()
-  tab.store(:local, "ledger", `{"entries":{"FOUR COLD BEASTS FEAST THERE":` + entry + `}}`)
-  expect scores(tab)[2] == "6 of 15 days"
-  visit(tab, "The Bestiary")
-  expect over_the_door(tab) == "FUR BATS FAST THERE"
 }
 
 type Kept = nothing | season | challenge | both

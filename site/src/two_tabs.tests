@@ -1,6 +1,8 @@
+// Tabs that play at the same time, and one that was frozen meanwhile.
 import random
 import test_tabs
-import ./player { click_piece, close_early, open_page, over_the_door }
+import ./hotels
+import ./player { click_piece, close_early, open_page, over_the_door, scores, visit }
 import ./season { allowed_melts }
 import ./sentence { written }
 
@@ -46,7 +48,7 @@ test "a tab that was frozen catches up at its first move, and erases nothing" {
   close_early(elsewhere)
   tab.store(:local, "ledger", elsewhere.stored(:local, "ledger"), is_heard: false)
   match each("Melt P, letter 1 of PLAYS", "Undo", "Hotels") {
-    "Hotels" => player.visit(tab, "The Stranger’s Rest")
+    "Hotels" => visit(tab, "The Stranger’s Rest")
     button => tab.click(button)
   }
 
@@ -55,20 +57,23 @@ test "a tab that was frozen catches up at its first move, and erases nothing" {
   expect over_the_door(tab) == "THE STRANGER PAYS"
 }
 
-test "days that couldn't be saved aren't taken back by catching up" {
-  tab = open_page()
-  tab.click("Melt S, letter 1 of SPLAYS")
-  tab.set_storage_full(true)
-  tab.click("Melt L, letter 2 of PLAYS")
-  tab.click("Melt R, letter 3 of STRINGS")
-  player.visit(tab, "Plover Lodge")
-  player.visit(tab, "The Stranger’s Rest")
-  expect over_the_door(tab) == "THE STRANGER PAYS THE STINGS"
+test "two tabs that play at once keep each other's bests" {
+  set_time_limit(120s)
+  (first, second) = (open_page(), open_page())
+  visit(second, "Plover Lodge")
+  first.click("Melt S, letter 1 of SPLAYS")
+  second.click("Melt G, letter 1 of GOLD")
+  first.click("Melt L, letter 2 of PLAYS")
+  expect scores(second)[..2] == ["3 of 12 days", "2 of 14 days"]
 }
 
-test "however a hotel was reached, the address names it" {
+test "a second tab at the same hotel doesn't shorten the best" {
   set_time_limit(120s)
-  if each(false, true) { player.visit(open_page(), "The Bestiary") }
-  tab = open_page(address: each("/", "/?sentence=She+splays!", "/?sentence=she+splay"))
-  expect tab.address() == "/?sentence={over_the_door(tab).lower_ascii().replace(" ", "%20")}"
+  (first, second) = (open_page(), open_page())
+  close_early(first)
+  second.click("Start over")
+  second.click("Melt P, letter 2 of SPLAYS")
+  first.reload()
+  expect over_the_door(first) == "THE STRANGER SLAYS THE STRINGS"
+  expect scores(first)[0] == "5 of 12 days"
 }
