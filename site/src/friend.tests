@@ -296,3 +296,15 @@ test "a plain link lists no hotel, and nor does a challenge at a date or at one 
   tab.click("Hotels")
   expect listed(tab).size == 7
 }
+
+test "an empty challenge can't be read, and the link that's sent on has no fragment" {
+  set_time_limit(120s)
+  tab = open_page(
+    address: "/?sentence=the+stranger+splays+the+strings&challenge=#top",
+    zone: london,
+  )
+  expect tab.is_visible("That link’s challenge can’t be read. Ask for it again.")
+  close_early(tab)
+  tab.click("Challenge a friend")
+  expect tab.copied() == "https://page.test{five_day_challenge}"
+}

@@ -1,6 +1,9 @@
 // What the browser keeps from one visit to the next, and play when it can't.
-import test_tabs
-import ./player { close_early, figures, open_page, over_the_door, scores, visit }
+import test_tabs { css }
+import ./player {
+  award, close_early, figures, london, melt_all, open_book, open_page, over_the_door, scores, visit,
+}
+import ./samples { march_hotel, march_short_way }
 
 with test_tabs
 
@@ -78,4 +81,30 @@ test "a best that an earlier release saved comes back whole" {
   expect scores(tab)[2] == "6 of 15 days"
   visit(tab, "The Bestiary")
   expect over_the_door(tab) == "FUR BATS FAST THERE"
+}
+
+test "each save is written just as earlier releases wrote it" {
+  set_time_limit(120s)
+  tab = open_page(address: "{march_hotel}&challenge=aaca725268c5", zone: london)
+  for step in ["Hint", "Melt K, letter 5 of SPARKS", "Undo", "Mute"] { tab.click(step) }
+  expect tab.stored_keys(:local).sorted() == ["challenges", "guest_book", "ledger", "muted"]
+  expect tab.stored(:local, "ledger")
+    == `{"last_visited":"2027-03-01","entries":{"2027-03-01":{"current":[],"best":[{"letter":[1,4]}]}}}`
+  expect tab.stored(:local, "guest_book") == `{"pages":{"2027-03-01":{"had_help":true}}}`
+  expect tab.stored(:local, "challenges") == `{"longest":{"2027-03-01":[{"word":0},{"word":2}]}}`
+  expect tab.stored(:local, "muted") == "true"
+}
+
+test "with the storage full, the page says so, and a season and its stamp last until a reload" {
+  set_time_limit(180s)
+  tab = open_page(zone: london)
+  tab.set_storage_full(true)
+  tab.visit(march_hotel)
+  melt_all(tab, march_short_way)
+  expect tab.has_text(css("#notices"), "Your changes couldn't be saved on this device.")
+  expect award(tab) == ["Plain stamp.", "Streak 1"]
+  tab.reload()
+  expect figures(tab) == ["Day 1", "Record 16"]
+  open_book(tab)
+  expect tab.texts(css(".guest-book .streak")) == ["Streak 0"]
 }

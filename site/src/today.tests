@@ -1,10 +1,10 @@
 // The hotel of the day, as the page shows it.
 import test_tabs { BrowserTab, css, wait }
 import ./player {
-  carve, clock_at, close_early, dateline, figures, follow_hint, london, look_away, open_page,
-  over_the_door, play,
+  award, carve, clock_at, close_early, dateline, figures, follow_hint, london, look_away, melt_all,
+  open_page, over_the_door, play,
 }
-import ./samples { march, march_hotel }
+import ./samples { march, march_hotel, march_short_way }
 import ./sentence { written }
 
 with test_tabs
@@ -109,4 +109,17 @@ test "the top bar fits any window" {
     expect not tab.overflows_horizontally(css("html, .masthead"))
     expect tab.bounding_box(css(".masthead")).height <= 60.0
   }
+}
+
+test "Next hotel leads from a date to the first of the seven, and each is found as it was left" {
+  set_time_limit(180s)
+  tab = open_page(zone: london)
+  tab.click("Melt S, letter 1 of SPLAYS")
+  tab.click("Today’s hotel")
+  melt_all(tab, march_short_way)
+  tab.click("Next hotel")
+  expect over_the_door(tab) == "THE STRANGER PLAYS THE STRINGS"
+  expect figures(tab) == ["Day 2", "Record 12"] and dateline(tab).is_empty()
+  tab.click("Today’s hotel")
+  expect tab.count(css(".poem li")) == 8 and award(tab) == ["Plain stamp.", "Streak 1"]
 }

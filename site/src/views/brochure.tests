@@ -1,6 +1,8 @@
 import test_tabs { BrowserTab, css }
-import ../player { carve, close_early, figures, open_page, over_the_door, play, scores, visit }
-import ../samples { hotel_under, typed_link }
+import ../player {
+  carve, close_early, figures, london, open_page, over_the_door, play, scores, visit,
+}
+import ../samples { hotel_under, nineteen_day_challenge, typed_link }
 
 with test_tabs
 
@@ -103,4 +105,22 @@ test "a carved hotel is listed once just if something is kept for it, whatever e
   tab.click("Hotels")
   expect tab.texts(css(".brochure > li"))[7..].map(it => it.upper_ascii()).sorted()
     == expected.sorted()
+}
+
+test "carved hotels follow the seven, those played before those only challenged" {
+  set_time_limit(180s)
+  tab = open_page(address: nineteen_day_challenge, zone: london)
+  carve(tab, "STING")
+  carve(tab, "SHE SPLAYS")
+  tab.click("Melt S, letter 1 of SHE")
+  carve(tab, "Four cold beasts, feast there!")
+  expect figures(tab) == ["Day 1", "Record 15"]
+  tab.reload()
+  tab.click("Hotels")
+  expect tab.texts(css(".brochure [aria-current=true] b")) == ["The Bestiary"]
+  expect tab.texts(css(".brochure > li"))[7..] == [
+    "The Carver’s Inn Sting",
+    "The Carver’s Inn She splays Best: 2 days Best poem",
+    "The Carver’s Inn The brides strained their brands near the coasts",
+  ]
 }

@@ -3,7 +3,9 @@ import test_tabs { BrowserTab, css, wait }
 import ../challenges { Challenges }
 import ../guest_book { GuestBook }
 import ../ledger { Ledger }
-import ../player { carve, clock_at, finish, look_away, open_book, open_page, over_the_door, play }
+import ../player {
+  carve, clock_at, finish, london, look_away, open_book, open_page, over_the_door, play,
+}
 import ../samples { first_of_march, hasty, march, march_hotel }
 import ../stay { Stay }
 
@@ -164,4 +166,23 @@ test "what was saved before there were dates comes back whole, with no stamp" {
   expect tab.texts(css(".score"))[0] == "5 of 12 days"
   tab.click("Guest book")
   expect heading(tab)[1] == "Streak 0" and tab.count(css(".guest-book li .stamp")) == 0
+}
+
+test "a melt at tomorrow's hotel lets the guest book turn to its month, and no further"
+    with Clock = clock_at("2027-03-31T08:00:00Z") {
+  set_time_limit(120s)
+  tab = open_page(address: "/?date=2027-04-01", zone: london)
+  open_book(tab)
+  expect heading(tab)[0] == "March 2027" and tab.attribute("Next month", "aria-disabled") == "true"
+  tab.click("Close")
+  tab.click("Melt R, letter 5 of MINERS")
+  open_book(tab)
+  expect heading(tab)[0] == "March 2027"
+  tab.click("Next month")
+  expect heading(tab)[0] == "April 2027" and tab.attribute("Next month", "aria-disabled") == "true"
+  expect tab.texts(square(1)) == ["1 2 days"] and tab.is_disabled(square(1))
+  tab.click("Best poem, 1 April 2027")
+  expect tab.texts(css(".keepsake .paper h2")) == ["The Wayside Inn, 1 April 2027"]
+  expect tab.texts(css(".keepsake .poem li"))
+    == ["The miners found gold beneath the spring,", "The mines found gold beneath the spring."]
 }

@@ -126,3 +126,22 @@ test "a key's refusal is in sight, even if the page was scrolled past the desk" 
   wait(1s)
   expect is_inside(tab.bounding_box(css(".refusal")), 320, 360)
 }
+
+test "a refusal rises and goes back as the window changes, until a hint takes its place" {
+  set_time_limit(180s)
+  tab = open_touch_screen(march_hotel, 844, 390)
+  tab.tap("Melt P, letter 2 of SPARKS")
+  for height in [390, 900, 390] {
+    tab.resize(844, height)
+    wait(1s)
+    message = tab.bounding_box(css(".refusal"))
+    expect is_inside(message, 844, height)
+    expect message.overlaps(tab.bounding_box(css(".door"))) == (height == 390)
+    expect (message == tab.bounding_box(css(".reason"))) == (height == 900)
+  }
+
+  tab.press("h")
+  expect tab.count(css(".refusal")) == 0
+  expect tab.texts(css(".note"))
+    == ["Try K, letter 5 of SPARKS. The concierge sees a way to day 16."]
+}
