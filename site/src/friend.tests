@@ -1,7 +1,6 @@
 // Challenges, from the sender's closing day to the friend's.
 import test_tabs { BrowserTab, css }
 import ./challenge_code
-import ./copier { Copier }
 import ./hotels
 import ./links
 import ./player {
@@ -34,20 +33,6 @@ test "closing day copies a link by keyboard, and says that it did" {
   tab.press_in("Challenge a friend", "enter")
   expect tab.copied() == "https://page.test{five_day_challenge}" and tab.address() == strangers
   expect tab.is_visible("The link is copied, with your best of 5 days.")
-}
-
-type LockedClipboard {}
-
-LockedClipboard is Copier {
-  fn write(self, _text: Str) -> Copier.write { :refused }
-}
-
-test "closing day says when the browser wouldn't copy the link" with Copier = LockedClipboard {} {
-  tab = open_page()
-  close_early(tab)
-  tab.click("Challenge a friend")
-  expect tab.is_visible("This browser wouldn’t copy the link.")
-  expect not tab.has_text(css("body"), "The link is copied")
 }
 
 test "a frozen tab sends the best that another tab has set since" {

@@ -7,7 +7,7 @@ import widgets/toasts
 import ./almanac { first_date, in_words }
 import ./challenge_code
 import ./challenges { Challenges }
-import ./copier { Copier }
+import ./copier { copy_and_tell }
 import ./guest_book { GuestBook }
 import ./hotels { Hotel }
 import ./ledger { Ledger, name_of }
@@ -143,11 +143,8 @@ pub action copy_challenge() {
   // A tab that was frozen may not have heard of the player's best.
   read_again()
   (address, best) = (window.origin + router.url.cut('#').0, copy @stay.best)
-  if await Copier.write(links.with_challenge(address, best, @hotel.date)) is :copied {
-    toasts.show("The link is copied, with your best of {best.day()} days.", kind: :success)
-  } else {
-    toasts.show("This browser wouldn’t copy the link.", kind: :error)
-  }
+  text = links.with_challenge(address, best, @hotel.date)
+  await copy_and_tell("link", text, detail: ", with your best of {best.day()} days")
 }
 
 pub fn undo() {

@@ -24,6 +24,7 @@ test "closing day brings a poem of every sentence, which can be copied" {
   expect tab.count(css(".pieces button")) == 0
   tab.click("Copy the poem")
   expect tab.copied() == "The Stranger’s Rest\n21 March to 25 March\n\n{short_poem.join("\n")}\n"
+  expect tab.is_visible("The poem is copied.")
 }
 
 test "the record's poem has a line for each day that's advertised" {

@@ -1,6 +1,6 @@
 // A season's poem, as it's shown on closing day and whenever it's read again.
 import icons { Icon }
-import widgets/toasts
+import ../copier { copy_and_tell }
 import ../poem
 import ../season { Season }
 
@@ -17,13 +17,7 @@ pub view Recital(title: Str, season: Season) {
 }
 
 pub view CopyButton(title: Str, season: Season) {
-  fn copy_poem() {
-    if await Clipboard.write(poem.as_text(title, season)) {
-      toasts.show("The poem is copied.", kind: :success)
-    } else {
-      toasts.show("This browser wouldn’t copy the poem.", kind: :error)
-    }
-  }
-
-  <button on.click={await copy_poem()}><Icon name={icons.feather}/>"Copy the poem"</button>
+  <button on.click={await copy_and_tell("poem", poem.as_text(title, season))}>
+    <Icon name={icons.feather}/>"Copy the poem"
+  </button>
 }
