@@ -83,14 +83,14 @@ main:has(.rival) { --around-picture: 288px }
 .pieces button.shaded { cursor: not-allowed }
 .pieces button:focus-visible { outline: 2px solid var(--sun); outline-offset: 0 }
 
-/* The calendar */
+/* The forecast strip */
 
-.calendar { display: flex; align-items: center; gap: 16px; margin-top: 12px }
+.forecast { display: flex; align-items: center; gap: 16px; margin-top: 12px }
 .figure { min-width: 2.6rem; margin: 0; color: var(--faint); font-size: .8rem; text-align: center }
 .figure strong { display: block; color: var(--ice); font: 1.9rem/1 var(--font-heading) }
 .record strong { color: var(--sun) }
 
-.calendar ol {
+.forecast ol {
   display: grid;
   grid-template-columns: repeat(auto-fit, minmax(34px, 1fr));
   flex: 1;
@@ -100,7 +100,7 @@ main:has(.rival) { --around-picture: 288px }
   list-style: none;
 }
 
-.calendar li {
+.forecast li {
   --warmth: #ffb43d80;
   display: grid;
   flex: 1;
@@ -114,16 +114,16 @@ main:has(.rival) { --around-picture: 288px }
   font-size: .78rem;
 }
 
-.calendar li svg { width: 19px; height: 19px }
-.calendar .past { opacity: .45 }
-.calendar [aria-current=true] { color: white; box-shadow: inset 0 0 0 2px var(--ice) }
+.forecast li svg { width: 19px; height: 19px }
+.forecast .past { opacity: .45 }
+.forecast [aria-current=true] { color: white; box-shadow: inset 0 0 0 2px var(--ice) }
 
 /* A sunny day is lit on the side that will melt, and its sun leans that way as far as there's room. */
-.calendar svg { --lean: clamp(0px, 100% - 26px, 50%) }
-.calendar .left_sun { background-image: linear-gradient(to right, var(--warmth), #0000 70%) }
-.calendar .right_sun { background-image: linear-gradient(to left, var(--warmth), #0000 70%) }
-.calendar .left_sun svg { margin-right: var(--lean); color: var(--sun) }
-.calendar .right_sun svg { margin-left: var(--lean); color: var(--sun) }
+.forecast svg { --lean: clamp(0px, 100% - 26px, 50%) }
+.forecast .left_sun { background-image: linear-gradient(to right, var(--warmth), #0000 70%) }
+.forecast .right_sun { background-image: linear-gradient(to left, var(--warmth), #0000 70%) }
+.forecast .left_sun svg { margin-right: var(--lean); color: var(--sun) }
+.forecast .right_sun svg { margin-left: var(--lean); color: var(--sun) }
 
 /* The front desk */
 
@@ -319,8 +319,8 @@ button.ghost:hover { background: var(--edge) }
 
   .line { font-size: 1rem }
   .note, .rival { font-size: .92rem }
-  .calendar { align-items: start; gap: 6px }
-  .calendar ol { display: grid; grid-template-columns: repeat(7, 1fr) }
+  .forecast { align-items: start; gap: 6px }
+  .forecast ol { display: grid; grid-template-columns: repeat(7, 1fr) }
   .hotel > .closing { margin: 8px 0 0 }
   .paper { padding-inline: 12px }
   .guest-book { margin-inline: -10px }

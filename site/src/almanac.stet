@@ -3,7 +3,7 @@
 // Every date goes by its place in almanac.txt, which starts again at its end. So no line may ever
 // be added, moved or changed: that would change hotels that people have shared and played.
 import time { Date }
-import ./sentence { Sentence, carved }
+import ./sentence { Sentence, from_source }
 import ./weather { Forecast }
 
 pub const first_date = Date { year: 2027, month: 1, day: 1 }
@@ -16,7 +16,7 @@ pub fn puzzle_on(date: Date) -> (Sentence, Forecast) {
 
   row = rows[time.days_between(first_date, date) % rows.size]
   (symbols, some(words)) = row.cut(' ') else panic("a row has a week, and then a sentence")
-  (carved(words), Forecast(symbols))
+  (from_source(words), Forecast(symbols))
 }
 
 // The page is in English, whatever the device's language is.

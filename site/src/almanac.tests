@@ -10,7 +10,7 @@ fn puzzle_after(days: Int) -> (Sentence, Forecast) {
 
 test "every date's hotel is worth playing" {
   set_time_limit(240s)
-  built_in = hotels.all().map(hotel => copy hotel.found.lines[0])
+  built_in = hotels.all().map(hotel => copy hotel.search_season.lines[0])
   for days in 0..rows.size {
     (sentence, week) = puzzle_after(days)
     expect letter_count(sentence) <= 44 and not built_in.has(sentence)

@@ -8,7 +8,7 @@ import ./sound
 import ./speaker { Speaker, WebAudio }
 import ./views/bad_link { BadLink }
 import ./views/brochure { Brochure }
-import ./views/calendar { Calendar }
+import ./views/forecast_strip { ForecastStrip }
 import ./views/closing { Closing }
 import ./views/desk { Desk }
 import ./views/door { Door }
@@ -36,7 +36,7 @@ view Page() {
       if game.is_closed {
         <Closing key={ledger.name_of(game.season, date: game.hotel.date)}/>
       } else {
-        <Calendar/>
+        <ForecastStrip/>
       }
     </div>
     if @popup == :brochure { <Brochure on.close={@popup = none}/> }

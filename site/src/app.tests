@@ -95,7 +95,7 @@ test "the desk shows a word changing its part of speech" {
   tab = open_page()
   stranger = css(".glossed span", text: "STRANGER")
   expect tab.attribute(stranger, "data-part") == "noun"
-  play(tab, hotels.all()[0].found.back_to(5))
+  play(tab, hotels.all()[0].search_season.back_to(5))
   expect over_the_door(tab) == "THE STRANGER PLAY STINGS"
   expect tab.attribute(stranger, "data-part") == "adjective"
 }

@@ -49,7 +49,7 @@ test "a code that's cut short, added to or mistyped gives no season" {
 
 test "a code gives no season at another hotel, even one that allows its melts" {
   (date, again) = (Date { year: 2027, month: 1, day: 1 }, Date { year: 2028, month: 1, day: 21 })
-  season = hotels.for_date(date).found
+  season = hotels.for_date(date).search_season
   expect hotels.opening_on(again) == season.back_to(1)
   expect read(write(season, date), season.back_to(1), date) == season
   expect read(write(season, date), season.back_to(1), each(some(again), none)) is none

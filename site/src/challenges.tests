@@ -1,7 +1,7 @@
-import ./sentence { carved, written }
+import ./sentence { from_source, written }
 import ./weather { Forecast }
 
-fn opening(text: Str = "SHE SPLAYS") -> Season { Season.open(carved(text), Forecast("-")) }
+fn opening(text: Str = "SHE SPLAYS") -> Season { Season.open(from_source(text), Forecast("-")) }
 
 fn ending(challenges: Challenges, date: Date? = none) -> Text? {
   written((try challenges.friend(opening(), date)).sentence())

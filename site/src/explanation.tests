@@ -1,8 +1,8 @@
 import ./judge { find_fault }
-import ./sentence { carved }
+import ./sentence { from_source }
 
 fn why(text: Str) -> Text {
-  sentence = carved(text)
+  sentence = from_source(text)
   fault = find_fault(sentence) else return "It reads."
   explain(fault, sentence).trim_prefix("The grammar fails at ")
 }
@@ -73,7 +73,7 @@ test "the remark comes exactly when the verb's other form would get past the fau
 }
 
 fn gets_past(text: Str, last_word: Str) -> Bool {
-  if last_word.is_empty() { find_fault(carved(text)) is none } else { not is_stuck(text) }
+  if last_word.is_empty() { find_fault(from_source(text)) is none } else { not is_stuck(text) }
 }
 
 // Only a verb can follow NEVER.
@@ -89,7 +89,7 @@ test "the other article is advised exactly when it would get past the word" {
   expect why("{start} {used} {word}").contains("it takes {other},") == is_mended
 }
 
-fn is_stuck(text: Str) -> Bool { find_fault(carved(text)) is some(:misplaced(_, _)) }
+fn is_stuck(text: Str) -> Bool { find_fault(from_source(text)) is some(:misplaced(_, _)) }
 
 test "any jumble of words is explained" (picks: List<u8>) {
   words =
@@ -98,7 +98,7 @@ test "any jumble of words is explained" (picks: List<u8>) {
 }
 
 test "no two places in a sentence are named alike" (picks: [u8; 5]) {
-  sentence = carved(picks.map(pick => ["A", "THE", "THEE"][pick % 3]).join(" "))
+  sentence = from_source(picks.map(pick => ["A", "THE", "THEE"][pick % 3]).join(" "))
   var places = Set<Text>()
   for at in 0..sentence.size {
     expect places.add(explain(:misplaced(at, []), sentence).cut(':').0)

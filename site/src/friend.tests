@@ -39,7 +39,7 @@ test "a frozen tab sends the best that another tab has set since" {
   set_time_limit(120s)
   (tab, elsewhere) = (open_page(), open_page(browser: "elsewhere"))
   close_early(tab)
-  play(elsewhere, hotels.all()[0].found)
+  play(elsewhere, hotels.all()[0].search_season)
   elsewhere.click("Start over")
   tab.store(:local, "ledger", elsewhere.stored(:local, "ledger"), is_heard: false)
   expect copy_link(tab) != five_day_challenge
@@ -74,7 +74,7 @@ test "closing day says that the friend tied, and then that they won" {
   close_early(tab)
   expect rival(tab) == "Your friend lasted 5 days. You tied with your friend."
   tab.click("Start over")
-  play(tab, hotels.all()[0].found)
+  play(tab, hotels.all()[0].search_season)
   expect tab.has_text(css(".note"), "That equals the record!")
   expect rival(tab) == "Your friend lasted 5 days. You beat your friend by 7 days!"
 }
@@ -82,7 +82,7 @@ test "closing day says that the friend tied, and then that they won" {
 test "a link has the sender's best, and a shorter one doesn't replace it" {
   set_time_limit(180s)
   sender = open_page(browser: "sender")
-  play(sender, hotels.all()[0].found)
+  play(sender, hotels.all()[0].search_season)
   sender.click("Start over")
   close_early(sender)
   tab = open_page(address: copy_link(sender))
@@ -107,7 +107,7 @@ test "a friend who outlasted the search has the record, which isn't the player's
 
   tab = open_page(address: nineteen_day_challenge)
   expect figures(tab) == ["Day 1", "Record 19"] and rival(tab) == "Your friend lasted 19 days."
-  expect tab.count(css(".calendar li")) == 19
+  expect tab.count(css(".forecast li")) == 19
   melt_all(tab, brides_long_way[..1])
   tab.click("Hotels")
   expect tab.texts(css(".score"))[7..] == ["Best: 2 days"]
@@ -119,7 +119,7 @@ test "a friend who outlasted the search has the record, which isn't the player's
 test "hints and closing day go by a friend's record, until the player equals it" {
   set_time_limit(180s)
   tab = open_page(address: nineteen_day_challenge)
-  play(tab, hotel_under(brides_sentence).found)
+  play(tab, hotel_under(brides_sentence).search_season)
   expect tab.has_text(css(".note"), "closes after 17 days. The record is 2 days longer.")
   expect rival(tab) == "Your friend lasted 19 days. You fell short by 2 days."
   tab.click("Reveal the record")
@@ -243,12 +243,12 @@ test "a link that's cut short or moved opens its hotel, and says that there's no
   expect tab.is_visible("That link’s challenge can’t be read. Ask for it again.")
 }
 
-test "a challenge fits a phone, and leaves the calendar in sight on a desktop" {
+test "a challenge fits a phone, and leaves the forecast in sight on a desktop" {
   set_time_limit(120s)
   tab = open_page(address: five_day_challenge)
   tab.resize(1280, 800)
-  calendar = tab.bounding_box(css(".calendar"))
-  expect calendar.y + calendar.height <= 800.0
+  strip = tab.bounding_box(css(".forecast"))
+  expect strip.y + strip.height <= 800.0
   close_early(tab)
   for width in [320, 390, 761] {
     tab.resize(width, 700)

@@ -102,7 +102,7 @@ pub fn carved_bests() -> List<Season> {
   var bests = List<Season>()
   for name in Set.of(@saved.value.entries.keys() + @saved_challenges.value.names()) {
     :ready(opening) = hotels.read_draft(name) else continue
-    if @built_in.any(it => it.found.lines[0] == opening.sentence()) { continue }
+    if @built_in.any(it => it.search_season.lines[0] == opening.sentence()) { continue }
     bests.push(@saved.value.best(opening))
   }
 

@@ -1,6 +1,6 @@
-import ./sentence { carved }
+import ./sentence { from_source }
 
-fn gloss(text: Str) -> Text? { (try parts_of_speech(carved(text))).join(" ") }
+fn gloss(text: Str) -> Text? { (try parts_of_speech(from_source(text))).join(" ") }
 
 expect gloss("THE STRANGER PLAYS STINGS") == "determiner noun verb noun"
 expect gloss("THE STRANGER PLAY STINGS") == "determiner adjective noun verb"

@@ -2,7 +2,7 @@ import ./challenges { Challenges }
 import ./hotels { Hotel }
 import ./ledger { Ledger }
 import ./season { Season }
-import ./sentence { Melt, carved }
+import ./sentence { Melt, from_source }
 import ./weather { Forecast }
 
 // Day 2 is 1 March.
@@ -25,11 +25,15 @@ fn stay_with(
   best: Ending = :open,
   friend: Ending? = none,
 ) -> Stay {
-  opening = Season.open(carved("SHE SPLAYS"), Forecast("--L")) catch _ { panic("it reads") }
+  opening = Season.open(from_source("SHE SPLAYS"), Forecast("--L")) catch _ { panic("it reads") }
   var ledger = Ledger {}, challenges = Challenges()
   for played in [best, ending] { ledger.note(opening.after(melts_for(played)), date: date) }
   if friend is some(theirs) { challenges.note(opening.after(melts_for(theirs)), date) }
-  Stay(Hotel { name: "Inn", found: opening.after(melts_for(found)), date }, ledger, challenges)
+  Stay(
+    Hotel { name: "Inn", search_season: opening.after(melts_for(found)), date },
+    ledger,
+    challenges,
+  )
 }
 
 test "gold goes by the record at that melt, even the player's own, and outlasts a longer one" {

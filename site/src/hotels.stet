@@ -4,36 +4,36 @@ import ./almanac { first_date, in_words, puzzle_on }
 import ./judge { Fault, find_fault, reads_properly }
 import ./search { longest_from }
 import ./season { Season, is_allowed }
-import ./sentence { Melt, Sentence, carved, letter_count, parse }
+import ./sentence { Melt, Sentence, from_source, letter_count, parse }
 import ./weather { Forecast }
 
 // A hotel holds the whole of the season that the search found, and its own sentence and weather are
 // read from that. So a record can't be a bare number, or belong to some other sentence. Only The
 // Wayside Inn has a date.
-pub data Hotel { name: Text, found: Season, date: Date? = none }
+pub data Hotel { name: Text, search_season: Season, date: Date? = none }
 
 pub fn Hotel.title(self) -> Text {
   if @date is some(date) { wayside_title(date) } else { @name }
 }
 
 pub fn Hotel.opening(self) -> Season {
-  claim result.day() == 1 and @found.continues(result)
+  claim result.day() == 1 and @search_season.continues(result)
 
-  @found.back_to(1)
+  @search_season.back_to(1)
 }
 
 // The record to advertise to a player who has this best, and perhaps a friend's challenge. On a
 // tie, the search's season stays, and after it the player's.
 pub fn Hotel.record(self, best: Season, friend: Season?) -> Season {
   claim result == match friend {
-    some(theirs) if theirs.day() > @found.day() and theirs.day() > best.day() => theirs
-    else => if best.day() > @found.day() { best } else { @found }
+    some(theirs) if theirs.day() > @search_season.day() and theirs.day() > best.day() => theirs
+    else => if best.day() > @search_season.day() { best } else { @search_season }
   }
 
-  claim result.day() >= best.day() and result.day() >= @found.day()
+  claim result.day() >= best.day() and result.day() >= @search_season.day()
   claim if friend is some(theirs) { result.day() >= theirs.day() }
 
-  own = @found.or_longer(best)
+  own = @search_season.or_longer(best)
   if friend is some(theirs) { own.or_longer(theirs) } else { own }
 }
 
@@ -52,13 +52,16 @@ const plans: List<Plan> = [
 ]
 
 fn plan(name: Str, text: Str, symbols: Str) -> Plan {
-  (sentence, forecast) = (carved(text), Forecast(symbols))
+  (sentence, forecast) = (from_source(text), Forecast(symbols))
   Plan { name, sentence, forecast, melts: longest_from(opened(sentence, forecast)).melts }
 }
 
 // Each record is played through by the rules before it's advertised.
 pub fn all() -> List<Hotel> {
-  plans.map(it => Hotel { name: it.name, found: opened(it.sentence, it.forecast).after(it.melts) })
+  plans.map(it => Hotel {
+    name: it.name,
+    search_season: opened(it.sentence, it.forecast).after(it.melts),
+  })
 }
 
 fn opened(sentence: Sentence, forecast: Forecast) -> Season {
@@ -82,9 +85,10 @@ pub fn for_date(date: Date) -> Hotel {
   require date >= first_date
 
   // Nothing but the date decides the sentence and the weather.
-  claim result.date == date and (result.found.lines[0], result.found.forecast) == puzzle_on(date)
+  claim result.date == date
+    and (result.search_season.lines[0], result.search_season.forecast) == puzzle_on(date)
 
-  Hotel { name: wayside_name, found: longest_from(opening_on(date)), date }
+  Hotel { name: wayside_name, search_season: longest_from(opening_on(date)), date }
 }
 
 // More than this would be too small to read over the door.
@@ -136,15 +140,15 @@ pub fn objection_to(text: Str) -> Draft? {
 // Finds the hotel that opens under this sentence, or else builds one.
 pub fn for_sentence(text: Str) -> Hotel? {
   claim (result is not none) == (read_draft(text) is :ready(_))
-  claim if result is some(hotel) { typed_words(text) == hotel.found.lines[0] }
+  claim if result is some(hotel) { typed_words(text) == hotel.search_season.lines[0] }
 
   // Carving a date's words doesn't open that date's hotel.
   claim if result is some(hotel) { hotel.date is none }
 
   :ready(opening) = read_draft(text) else return none
   for hotel in take all() {
-    if hotel.found.lines[0] == opening.sentence() { return hotel }
+    if hotel.search_season.lines[0] == opening.sentence() { return hotel }
   }
 
-  Hotel { name: own_name, found: longest_from(opening) }
+  Hotel { name: own_name, search_season: longest_from(opening) }
 }

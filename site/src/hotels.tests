@@ -1,7 +1,7 @@
 import ./samples { hotel_under }
 import ./sentence { written }
 
-fn opening_of(text: Str) -> Text? { written((try for_sentence(text)).found.lines[0]) }
+fn opening_of(text: Str) -> Text? { written((try for_sentence(text)).search_season.lines[0]) }
 
 test "a typed sentence loses only its punctuation and its spare spaces" {
   expect opening_of(" Oh,she  splays! ") == "OH SHE SPLAYS"
@@ -15,7 +15,7 @@ test "a sentence may have 44 letters, but not 45" {
 }
 
 test "a carved sentence has its own week of weather, and a record that runs to closing day" {
-  record = hotel_under("She swings the gold crowns").found
+  record = hotel_under("She swings the gold crowns").search_season
   expect record.forecast == Forecast("--L-R--")
   expect record.is_over()
 }
@@ -32,6 +32,6 @@ test "the hotels that players have saved seasons at keep their weather and their
     ("THE GHOSTS PLANTED WHEAT FOR YOUR CRANES", "-RR-LL-", 19),
     ("MANY SPARKLING PLANETS STARTLED YOUR FRIENDS", "LLR-LRL", 26),
   )
-  record = hotel_under(text).found
+  record = hotel_under(text).search_season
   expect record.forecast == Forecast(symbols) and record.day() >= days
 }

@@ -1,7 +1,7 @@
-import ./sentence { carved, spell }
+import ./sentence { from_source, spell }
 
 fn verdict(text: Str) -> Text {
-  sentence = carved(text)
+  sentence = from_source(text)
   match find_fault(sentence) {
     none => "reads"
     some(:unknown(at)) => "unknown {spell(sentence[at])}"

@@ -1,7 +1,7 @@
-import ./sentence { carved }
+import ./sentence { from_source }
 import ./weather { Forecast }
 
-fn opening() -> Season { Season.open(carved("SHE SPLAYS"), Forecast("-")) }
+fn opening() -> Season { Season.open(from_source("SHE SPLAYS"), Forecast("-")) }
 
 test "a shorter season is remembered, but doesn't replace the best" {
   var ledger = Ledger {}

@@ -24,7 +24,7 @@ test "the record is the player's from the melt that passes it, and Undo doesn't 
 
   tab.click("Undo")
   expect figures(tab) == ["Day 18", "Record 19"]
-  expect tab.count(css(".calendar li")) == 19
+  expect tab.count(css(".forecast li")) == 19
 }
 
 test "the player's record outlasts Start over and a reload, and the hints lead to it" {

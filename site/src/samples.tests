@@ -42,7 +42,7 @@ pub const first_of_march = Date { year: 2027, month: 3, day: 1 }
 pub const march_hotel = "/?date=2027-03-01"
 
 // The season that the search finds for this day of March 2027.
-pub fn march(day: Int) -> Season { hotels.for_date(first_of_march.with_day(day)).found }
+pub fn march(day: Int) -> Season { hotels.for_date(first_of_march.with_day(day)).search_season }
 
 // These melts close 1 March's hotel on day 8.
 pub const march_short_way: List<Text> = [

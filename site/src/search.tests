@@ -1,9 +1,9 @@
 import ./hotels
-import ./sentence { carved, written }
+import ./sentence { from_source, written }
 import ./weather { Forecast }
 
 fn best_poem(text: Str, forecast: Str) -> List<Text> {
-  longest_from(Season.open(carved(text), Forecast(forecast))).lines.map(line => written(line))
+  longest_from(Season.open(from_source(text), Forecast(forecast))).lines.map(line => written(line))
 }
 
 // Tries every letter and word of every sentence that can be reached, with no shortcuts.
@@ -27,7 +27,7 @@ fn last_possible_day(opening: Season) -> Int {
 
 test "a word's lifetime is its longest ladder" {
   var lifetimes = Lifetimes()
-  expect carved("STARTLING STRING MY").map(word => lifetime(word, edit lifetimes)) == [9, 6, 1]
+  expect from_source("STARTLING STRING MY").map(word => lifetime(word, edit lifetimes)) == [9, 6, 1]
 }
 
 test "the search plans for the weather" {
@@ -37,19 +37,19 @@ test "the search plans for the weather" {
 
 test "no season beats a hotel's record" {
   hotel = hotels.all()[each(0..hotels.all().size)]
-  expect hotel.found.day() == last_possible_day(hotel.opening())
-  expect hotel.found.is_over()
+  expect hotel.search_season.day() == last_possible_day(hotel.opening())
+  expect hotel.search_season.is_over()
 }
 
 test "taking a hint every day reaches the record" {
   hotel = hotels.all()[each(0..hotels.all().size)]
   var season = hotel.opening()
   while not season.is_over() { season = longest_from(season).back_to(season.day() + 1) }
-  expect season.day() == hotel.found.day()
+  expect season.day() == hotel.search_season.day()
 }
 
 test "a built-in hotel is found by its sentence, with its own weather" {
   for hotel in hotels.all() {
-    expect hotels.for_sentence(written(hotel.found.lines[0])) == hotel
+    expect hotels.for_sentence(written(hotel.search_season.lines[0])) == hotel
   }
 }

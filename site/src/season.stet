@@ -23,12 +23,12 @@ pub type Season {
   }
 
 // Fails with the sentence's fault, if it has one.
-pub fn Season.open(opening: Sentence, forecast: Forecast) -> Season {
-  claim succeeds == reads_properly(opening)
-  claim if succeeds { result.lines == [opening] and result.forecast == forecast }
+pub fn Season.open(sentence: Sentence, forecast: Forecast) -> Season {
+  claim succeeds == reads_properly(sentence)
+  claim if succeeds { result.lines == [sentence] and result.forecast == forecast }
 
-  if find_fault(opening) is some(fault) { fail fault }
-  Season { forecast, lines: [opening], melts: [] }
+  if find_fault(sentence) is some(fault) { fail fault }
+  Season { forecast, lines: [sentence], melts: [] }
 }
 
 // Today's number, which is also how many days the hotel has been open.

@@ -1,6 +1,6 @@
-import ./sentence { carved, written }
+import ./sentence { from_source, written }
 
-fn opened(text: Str, forecast: Str) -> Season { Season.open(carved(text), Forecast(forecast)) }
+fn opened(text: Str, forecast: Str) -> Season { Season.open(from_source(text), Forecast(forecast)) }
 
 fn poem(season: Season) -> List<Text> { season.lines.map(line => written(line)) }
 
@@ -21,7 +21,7 @@ test "a refusal costs no day" {
 }
 
 test "the middle word melts under either sun" {
-  sentence = carved("OLD GRAY WILD WOLVES HOWL")
+  sentence = from_source("OLD GRAY WILD WOLVES HOWL")
   expect allowed_melts(sentence, :left_sun) == [:word(0), :word(1), :word(2)]
   expect allowed_melts(sentence, :right_sun) == [:word(2)]
 }

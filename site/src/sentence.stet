@@ -109,7 +109,9 @@ pub fn parse(text: Str) -> Sentence? {
 }
 
 // For a sentence that's written in the source.
-pub fn carved(text: Str) -> Sentence { parse(text) else panic("only A to Z can be carved") }
+pub fn from_source(text: Str) -> Sentence {
+  parse(text) else panic("a sentence in the source has only A to Z")
+}
 
 pub fn spell(letters: [Letter]) -> Text {
   claim result.bytes == letters

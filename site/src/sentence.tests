@@ -1,4 +1,4 @@
-fn after(text: Str, melt: Melt) -> Text { written(melted(carved(text), melt)) }
+fn after(text: Str, melt: Melt) -> Text { written(melted(from_source(text), melt)) }
 
 expect after("THE STRANGER SPLAYS", :letter(2, 0)) == "THE STRANGER PLAYS"
 expect after("THE STRANGER SPLAYS", :letter(1, 7)) == "THE STRANGE SPLAYS"
@@ -10,7 +10,7 @@ test "a word's only letter takes the word with it" {
 }
 
 test "a melt fits only what's there" {
-  sentence = carved("WE GO")
+  sentence = from_source("WE GO")
   expect Melt.letter(1, 1).fits(sentence) and Melt.word(1).fits(sentence)
   expect not Melt.letter(1, 2).fits(sentence) and not Melt.word(2).fits(sentence)
 }
@@ -21,7 +21,7 @@ test "only letters and spaces are read" {
 }
 
 test "no two pieces of a sentence are described alike" (picks: [u8; 5]) {
-  sentence = carved(picks.map(pick => ["A", "THE", "THEE"][pick % 3]).join(" "))
+  sentence = from_source(picks.map(pick => ["A", "THE", "THEE"][pick % 3]).join(" "))
   var descriptions = Set<Text>()
   for index, word in sentence {
     expect descriptions.add(Melt.word(index).describe(sentence))

@@ -20,7 +20,7 @@ pub type Stay {
   pub readonly notice: Notice,
 }
   // The record on show was set from the sentence that's being played, in the same weather.
-  claim @season.opens_like(@hotel.found) and @season.opens_like(@best)
+  claim @season.opens_like(@hotel.search_season) and @season.opens_like(@best)
   claim if @friend is some(theirs) { @season.opens_like(theirs) }
   claim @best.day() >= @season.day()
   // A refusal is always about today's sentence.
@@ -64,9 +64,9 @@ pub fn Stay.record(self) -> Season {
 
 // Whether the player has outlasted the search, and no friend has outlasted them.
 pub fn Stay.holds_record(self) -> Bool {
-  claim result == (@record() == @best and @record() != @hotel.found)
+  claim result == (@record() == @best and @record() != @hotel.search_season)
 
-  @best.day() > @hotel.found.day() and @best.day() == @record().day()
+  @best.day() > @hotel.search_season.day() and @best.day() == @record().day()
 }
 
 pub fn Stay.catch_up(edit self, ledger: Ledger, challenges: Challenges) {

@@ -4,7 +4,7 @@ import ./poem { verses }
 import ./scene/carving { goals_for }
 import ./scene/layout
 import ./season { allowed_melts }
-import ./sentence { carved, melted, spell, written }
+import ./sentence { from_source, melted, spell, written }
 import ./weather { Forecast }
 
 // Tries each piece that the door offers today, as a click on it would.
@@ -46,14 +46,14 @@ test "any way through any hotel can be shown, hinted at and explained" (picks: [
 
 // A hotel whose search gave up after one melt, at SHE SLAYS THE STRINGS.
 fn easy_hotel() -> Hotel {
-  opening = Season.open(carved("SHE SPLAYS THE STRINGS"), Forecast("-"))
-  Hotel { name: "Inn", found: opening.after([:letter(1, 1)]) }
+  opening = Season.open(from_source("SHE SPLAYS THE STRINGS"), Forecast("-"))
+  Hotel { name: "Inn", search_season: opening.after([:letter(1, 1)]) }
 }
 
 test "the search keeps the record on a tie, and so does the player's earlier season" {
   var stay = Stay(easy_hotel(), Ledger {}, Challenges())
   expect stay.melt(:letter(0, 0))
-  expect stay.record() == easy_hotel().found and not stay.holds_record()
+  expect stay.record() == easy_hotel().search_season and not stay.holds_record()
   expect stay.melt(:word(2))
   stay.go_back_to(2)
   expect stay.melt(:letter(1, 0))
@@ -90,7 +90,7 @@ test "taking the desk's hint every day reaches a built-in hotel's record" {
     expect stay.melt(copy melt)
   }
 
-  expect stay.season.day() == stay.hotel.found.day()
+  expect stay.season.day() == stay.hotel.search_season.day()
 }
 
 fn challenge_of(melts: [Melt]) -> Challenges {
@@ -100,7 +100,8 @@ fn challenge_of(melts: [Melt]) -> Challenges {
 }
 
 test "a friend has the record only while they're ahead of both the search and the player" {
-  expect Stay(easy_hotel(), Ledger {}, challenge_of([:word(2)])).record() == easy_hotel().found
+  expect Stay(easy_hotel(), Ledger {}, challenge_of([:word(2)])).record()
+    == easy_hotel().search_season
 
   var stay = Stay(easy_hotel(), Ledger {}, challenge_of([:word(2), :word(2), :letter(1, 0)]))
   expect stay.best.day() == 1 and written(stay.record().sentence()) == "SHE PLAYS"

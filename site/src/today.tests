@@ -12,7 +12,7 @@ with test_tabs
 const sparks = "THE SPARKS ARE STREAMING FROM THE HEARTHS"
 
 fn week(tab: BrowserTab) -> Text {
-  days = tab.texts(css(".calendar li"))[..7]
+  days = tab.texts(css(".forecast li"))[..7]
   days.map(day => day.words().list().last() else "").join(" ")
 }
 

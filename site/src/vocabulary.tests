@@ -1,6 +1,6 @@
-import ./sentence { carved, parse }
+import ./sentence { from_source, parse }
 
-fn roles_of(spelling: Str) -> List<Role> { roles(carved(spelling)[0]) }
+fn roles_of(spelling: Str) -> List<Role> { roles(from_source(spelling)[0]) }
 
 test "a word can have several roles" {
   expect roles_of("PLAYS") == [:noun(:plural), :verb(:third, :nothing), :verb(:third, :object)]
@@ -19,6 +19,6 @@ test "every word in the lists can be carved" {
 }
 
 test "AN goes by sound" {
-  expect takes_an(carved(each("OWL", "HOUR", "HEIRS", "URN"))[0])
-  expect not takes_an(carved(each("HOWL", "EWE", "ONE", "USED"))[0])
+  expect takes_an(from_source(each("OWL", "HOUR", "HEIRS", "URN"))[0])
+  expect not takes_an(from_source(each("HOWL", "EWE", "ONE", "USED"))[0])
 }

@@ -66,7 +66,7 @@ test "every sentence that a built-in hotel could reach still reads properly" {
     lexicon[word] = Entry { article: promise.article, roles: promise.kept_roles(word) }
   }
 
-  var waiting = hotels.all().map(hotel => copy hotel.found.lines[0]), seen = Set<Sentence>()
+  var waiting = hotels.all().map(hotel => copy hotel.search_season.lines[0]), seen = Set<Sentence>()
   var lost = List<Text>()
   while waiting.pop() is some(sentence) {
     if find_fault(sentence) is not none { lost.push(written(sentence)) }

@@ -2,7 +2,7 @@
 // player's season short for good. words.txt has the words as they were released, and may only grow.
 // Each of its headings gives the article and the roles of the words under it.
 import ../judge { is_wrong_article }
-import ../sentence { Word, carved, spell }
+import ../sentence { Word, from_source, spell }
 import ../vocabulary { Role, roles }
 
 const listing: Str = embed "words.txt"
@@ -15,11 +15,11 @@ pub fn promises() -> Map<Word, Promise> {
     (heading, some(spellings)) = group.cut('\n') else panic("a heading has words under it")
     (article, some(names)) = heading.cut_text(": ") else panic("a heading has roles")
     promise = Promise {
-      article: carved(article)[0],
+      article: from_source(article)[0],
       role_names: names.split_text(" + ").map(name => "{name}"),
     }
 
-    for word in carved(spellings) { words[word] = promise }
+    for word in from_source(spellings) { words[word] = promise }
   }
 
   words

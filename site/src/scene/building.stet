@@ -1,7 +1,7 @@
 // The hotel, whose towers sink and whose icicles lengthen as it thaws.
 import browser
 import math { pi }
-import ./layout { Area, Stage }
+import ./layout { Area, Stage, panel_rim }
 import ./outlook { Outlook }
 import ./paint {
   Color, Pen, fade_down, fill_drop, fill_oval, fill_shape, fraction, mix, outline, scatter,
@@ -174,7 +174,13 @@ fn draw_door(pen: Pen, wall: Area, outlook: Outlook) {
 fn draw_panel(pen: Pen, panel: Area, outlook: Outlook) {
   pen.save()
   pen.begin_path()
-  pen.round_rect(panel.x - 12.0, panel.y - 11.0, panel.width + 24.0, panel.height + 19.0, 12)
+  pen.round_rect(
+    panel.x - panel_rim,
+    panel.y - 11.0,
+    panel.width + 2.0 * panel_rim,
+    panel.height + 19.0,
+    12,
+  )
   pen.fill_style = fade_down(
     pen,
     panel.y,
@@ -190,7 +196,7 @@ fn draw_panel(pen: Pen, panel: Area, outlook: Outlook) {
   pen.fill_style = snow.css(alpha: 0.035)
   for i in 0..9 {
     (x, width) = (panel.x + panel.width * F64(i) / 8.0, mix(12.0, 70.0, scatter(i, 30)))
-    (top, foot) = (panel.y - 12.0, panel.bottom() + 12.0)
+    (top, foot) = (panel.y - panel_rim, panel.bottom() + panel_rim)
     fill_shape(pen, [(x, top), (x + width, top), (x + width - 80.0, foot), (x - 80.0, foot)])
   }
 

@@ -1,4 +1,4 @@
-import ../sentence { carved, spell }
+import ../sentence { from_source, spell }
 import ../weather { Forecast }
 
 fn settle(edit carving: Carving, season: Season, frames: Int = 120) {
@@ -19,7 +19,7 @@ fn shown(carving: Carving) -> Text {
 }
 
 test "the ice comes to match the season, even when a melt is interrupted" {
-  opening = Season.open(carved("SHE SPLAYS"), Forecast("RL-"))
+  opening = Season.open(from_source("SHE SPLAYS"), Forecast("RL-"))
   var carving = Carving {}
   settle(edit carving, opening)
   expect shown(carving) == "sheSPLAYS"
@@ -29,12 +29,12 @@ test "the ice comes to match the season, even when a melt is interrupted" {
   settle(edit carving, opening.after([:letter(1, 1)]))
   expect shown(carving) == "SHEslays" and carving.drops.is_empty()
 
-  settle(edit carving, Season.open(carved("SNOW MELTS"), Forecast("-")))
+  settle(edit carving, Season.open(from_source("SNOW MELTS"), Forecast("-")))
   expect shown(carving) == "SNOWMELTS"
 }
 
 test "nothing is in the shade on closing night" {
   var carving = Carving {}
-  settle(edit carving, Season.open(carved("HE PAYS"), Forecast("L")))
+  settle(edit carving, Season.open(from_source("HE PAYS"), Forecast("L")))
   expect shown(carving) == "HEPAYS"
 }

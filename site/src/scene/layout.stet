@@ -23,6 +23,9 @@ pub data Stage { width: F64, height: F64, ground: F64, panel: Area }
 // How many things go across the stage, if there's one for each `spacing` of its width.
 pub fn Stage.how_many(self, spacing: F64) -> Int { (@width / spacing).to_int_clamped(1, 1000) }
 
+// How far the panel's frame stands out at its sides. A shadow has to reach that far too.
+pub const panel_rim = 12.0
+
 pub const wide = Stage {
   width: 1200.0,
   height: 530.0,

@@ -1,4 +1,4 @@
-import ../sentence { Sentence, carved }
+import ../sentence { Sentence, from_source }
 import ../weather { Forecast }
 
 // This allows for rounding where two areas touch.
@@ -27,7 +27,7 @@ test "every piece is on the panel, in reading order, and none covers another" (s
 }
 
 test "a piece keeps its first name as its neighbors melt" {
-  opening = Season.open(carved("O SHE PLAYS"), Forecast("-"))
+  opening = Season.open(from_source("O SHE PLAYS"), Forecast("-"))
   season = opening.after([:letter(0, 0), :letter(0, 0), :letter(1, 1)])
   expect origins(season) == [
     :letter(1, 1), :letter(1, 2), :word(1), :letter(2, 0), :letter(2, 2), :letter(2, 3),

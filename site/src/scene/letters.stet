@@ -1,4 +1,4 @@
-// Draws the carved sentence.
+// Draws the sentence over the door.
 import browser
 import ../sentence { Letter }
 import ./alphabet { glyph, glyph_height }

@@ -2,7 +2,7 @@
 import browser
 import math { tau }
 import ./carving { Carving }
-import ./layout { Area, Stage }
+import ./layout { Area, Stage, panel_rim }
 import ./outlook { Outlook }
 import ./paint { Color, Pen, fade_down, fill_oval, fill_shape, fraction, mix, scatter }
 
@@ -12,9 +12,6 @@ const sunlight = Color(0xffeca8)
 // The sun's place, as shares of the stage's width and of the sky above the panel.
 const sun_inset = 0.13
 const sun_height = 0.3
-
-// How far the panel's frame stands out from it.
-const rim = 12.0
 
 // A shadow spills this far into the gap after its last word, so that no ray grazes a letter.
 const shadow_margin = 5.0
@@ -140,9 +137,9 @@ fn outermost(areas: [Area]) -> List<Area> {
 fn shadow_of(area: Area, panel: Area, is_sun_on_left: Bool) -> Area {
   if is_sun_on_left {
     (x, y) = (area.x - shadow_margin, area.y)
-    Area { x, y, width: panel.right() + rim - x, height: panel.bottom() + rim - y }
+    Area { x, y, width: panel.right() + panel_rim - x, height: panel.bottom() + panel_rim - y }
   } else {
-    (x, y) = (panel.x - rim, panel.y - rim)
+    (x, y) = (panel.x - panel_rim, panel.y - panel_rim)
     Area { x, y, width: area.right() + shadow_margin - x, height: area.bottom() - y }
   }
 }

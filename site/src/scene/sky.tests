@@ -57,7 +57,7 @@ test "under either sun and however the words wrap, rays fall on lit words and on
     "she swings the gold crowns",
     "{"o ".repeat(42)}go",  // This takes two rows even on the wide stage.
   ] {
-    season = hotel_under(text).found
+    season = hotel_under(text).search_season
     for sun in [Weather.left_sun, :right_sun] {
       var ledger = Ledger {}
       ledger.note(season.back_to(1 + (season.forecast.days.find(sun) else panic("it shines"))))
@@ -73,7 +73,7 @@ test "under either sun and however the words wrap, rays fall on lit words and on
 
 test "yesterday's rays leave a word as soon as it's in the shade" {
   set_time_limit(120s)
-  season = hotels.all()[6].found  // Its sun goes from left to right on day 3.
+  season = hotels.all()[6].search_season  // Its sun goes from left to right on day 3.
   tab = open_page(address: "/?sentence=many+sparkling+planets+startled+your+friends")
   click_piece(tab, season.lines[0], season.melts[0])
   wait(3s)

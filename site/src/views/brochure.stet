@@ -62,17 +62,17 @@ view Listings(on.choose: Hotel) {
   </ul>
 }
 
-fn carved_hotel(opening: Sentence) -> Hotel {
-  hotels.for_sentence(written(opening)) else panic("only a sentence that can be played is listed")
+fn carved_hotel(sentence: Sentence) -> Hotel {
+  hotels.for_sentence(written(sentence)) else panic("only a sentence that can be played is listed")
 }
 
 view Listing(name: Str, best: Season, children: view(), on.choose) {
-  opening = best.lines[0]
-  is_on_show = game.hotel.date is none and opening == game.season.lines[0]
+  sentence = best.lines[0]
+  is_on_show = game.hotel.date is none and sentence == game.season.lines[0]
 
   <li>
     <button class="plain" aria-current={is_on_show} on.click={on.choose()}>
-      <span><b>{name}</b><i>{in_sentence_case(opening)}</i></span>
+      <span><b>{name}</b><i>{in_sentence_case(sentence)}</i></span>
       children()
     </button>
     if best.day() > 1 { <Keepsake name={name} best={best}/> }

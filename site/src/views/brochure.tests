@@ -25,7 +25,7 @@ test "each hotel that's been played is listed once, and is found as it was left"
   var left = Map<Text, Text>()
   for text in texts {
     tab.visit(typed_link(text))
-    play(tab, hotel_under(text).found.back_to(2))
+    play(tab, hotel_under(text).search_season.back_to(2))
     left[text] = over_the_door(tab)
   }
 
@@ -50,7 +50,7 @@ test "the last hotel leads on to the first, and so does a carved one" {
   set_time_limit(120s)
   text = each("many sparkling planets startled your friends", "sting")
   tab = open_page(address: typed_link(text))
-  play(tab, hotel_under(text).found)
+  play(tab, hotel_under(text).search_season)
   tab.click("Next hotel")
   expect over_the_door(tab) == "THE STRANGER SPLAYS THE STRINGS"
 }

@@ -49,7 +49,7 @@ test "Undo opens a closed hotel again" {
 
 test "the record can be played on the page" {
   tab = open_page()
-  play(tab, hotels.all()[0].found)
+  play(tab, hotels.all()[0].search_season)
   expect tab.texts(css(".note"))
     == ["Nothing more can melt, so the hotel closes after 12 days. That equals the record!"]
   tab.click("Hotels")
@@ -66,7 +66,7 @@ test "a carved sentence's record can be beaten, and the desk says so" {
   tab = open_page(address: typed_link(text))
   play(tab, better.back_to(22))
   expect figures(tab) == ["Day 22", "Record 22"]
-  expect tab.texts(css(".calendar [aria-current=true]")) == ["22 Cloudy"]
+  expect tab.texts(css(".forecast [aria-current=true]")) == ["22 Cloudy"]
 
   click_piece(tab, better.lines[21], better.melts[21])
   expect tab.texts(css(".note"))
@@ -87,7 +87,7 @@ test "a season that's one day short doesn't equal the record" {
 
 test "both poems have each sentence that was over the door, in order" {
   tab = open_page()
-  record = hotels.all()[0].found
+  record = hotels.all()[0].search_season
   var displayed: List<Text> = [over_the_door(tab)]
   for day, melt in record.melts {
     click_piece(tab, record.lines[day], melt)
@@ -104,7 +104,7 @@ test "revealing one hotel's record doesn't give away another's" {
   tab = open_page()
   close_early(tab)
   visit(tab, "Plover Lodge")
-  play(tab, hotels.all()[1].found)
+  play(tab, hotels.all()[1].search_season)
   tab.click("Reveal the record")
   visit(tab, "The Stranger’s Rest")
   expect tab.texts(css(".poem li")) == short_poem

@@ -1,7 +1,7 @@
 import test_tabs { css }
 import ../judge { find_fault }
 import ../player { open_page }
-import ../sentence { carved }
+import ../sentence { from_source }
 
 with test_tabs
 
@@ -10,7 +10,7 @@ test "every example in the rules reads properly" {
   tab.click("How to play")
   examples = tab.texts(css("samp"))
   expect examples.size == 11
-  for example in examples { expect find_fault(carved(example)) is none }
+  for example in examples { expect find_fault(from_source(example)) is none }
 }
 
 test "the rules explain the daily hotel" {

@@ -2,11 +2,11 @@
 import icons { Icon }
 import ../game
 
-pub view Calendar() {
+pub view ForecastStrip() {
   live today = game.season.day()
   live record = game.record.day()
 
-  <div class="calendar">
+  <div class="forecast">
     <p class="figure today">"Day " <strong>{@today}</strong></p>
     <ol aria-label="The forecast">
       for day in 1..=@record {
