@@ -7,21 +7,22 @@ import ./season { Season }
 import ./sentence { letter_count }
 
 // What became of a date that an address named.
-pub type Booking = not_a_date | before_the_first | not_yet(Date) | open(Date)
+pub type Booking = open(Date) | shut(Shut)
+pub type Shut = not_a_date | before_the_first | not_yet(Date)
 
 // Tomorrow's hotel is open too, since a friend may live further east.
 pub fn read_date(text: Str, today: Date) -> Booking {
   spec named = Date.parse(text)
   claim match result {
-    :not_a_date => named is none
-    :before_the_first => named is some(date) and date.year < 2027
-    :not_yet(date) => named == date and date.year >= 2027 and time.days_between(today, date) > 1
+    :shut(:not_a_date) => named is none
+    :shut(:before_the_first) => named is some(date) and date.year < 2027
+    :shut(:not_yet(date)) => named == date and date.year >= 2027 and time.days_between(today, date) > 1
     :open(date) => named == date and date.year >= 2027 and time.days_between(today, date) <= 1
   }
 
-  date = Date.parse(text) else return :not_a_date
-  if date < first_date { return :before_the_first }
-  if time.days_between(today, date) > 1 { :not_yet(date) } else { :open(date) }
+  date = Date.parse(text) else return :shut(:not_a_date)
+  if date < first_date { return :shut(:before_the_first) }
+  if time.days_between(today, date) > 1 { :shut(:not_yet(date)) } else { :open(date) }
 }
 
 // A part that the address hasn't got is empty.
@@ -42,21 +43,21 @@ pub fn Link.hotel(self, today: Date) -> Hotel? {
   hotels.for_date(date)
 }
 
-pub type Objection = to_date(Booking) | to_sentence(Draft)
+pub type Objection = to_date(Shut) | to_sentence(Draft)
 
 // Why the link opens no hotel, unless it asks for none.
 pub fn Link.objection(self, today: Date) -> Objection? {
   spec booking = read_date(@date, today)
   claim match result {
-    some(:to_date(reason)) => not @date.is_empty() and reason == booking and booking is not :open(_)
+    some(:to_date(reason)) => not @date.is_empty() and booking == :shut(reason)
     some(:to_sentence(draft)) => @date.is_empty() and hotels.objection_to(@sentence) == draft
     none if @date.is_empty() => hotels.objection_to(@sentence) is none
     none => booking is :open(_)
   }
 
   if @date.is_empty() { return :to_sentence(try hotels.objection_to(@sentence)) }
-  verdict = read_date(@date, today)
-  if verdict is :open(_) { none } else { :to_date(verdict) }
+  :shut(reason) = read_date(@date, today) else return none
+  :to_date(reason)
 }
 
 // A hotel's usual address, which always has a query, with the player's best there.

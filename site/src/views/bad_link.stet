@@ -2,8 +2,8 @@
 import icons { Icon }
 import ../almanac { first_date, in_words }
 import ../game
-import ../links { Booking }
-import ./workshop { Verdict }
+import ../links { Shut }
+import ./verdict { Verdict }
 
 pub view BadLink() {
   objection = game.bad_link else return
@@ -15,9 +15,9 @@ pub view BadLink() {
           <p><b>"That link’s sentence can’t be played."</b></p>
           <Verdict draft={draft}/>
         }
-        :to_date(booking) => {
+        :to_date(reason) => {
           <p><b>"That link’s hotel isn’t open."</b></p>
-          <p class="note refusal">{why_shut(booking)}</p>
+          <p class="note refusal">{why_shut(reason)}</p>
         }
       }
     </div>
@@ -27,11 +27,10 @@ pub view BadLink() {
   </div>
 }
 
-fn why_shut(booking: Booking) -> Text {
-  match booking {
+fn why_shut(reason: Shut) -> Text {
+  match reason {
     :not_a_date => "That’s not a date. A date is written like 2027-03-01."
     :before_the_first => "That date is before the first hotel, which is {in_words(first_date)}’s."
     :not_yet(date) => "The hotel for {in_words(date)} is not yet open."
-    :open(_) => panic("an open hotel isn't objected to")
   }
 }

@@ -1,12 +1,11 @@
 // The front desk, which says how the day stands.
 import icons { Icon }
-import ../explanation { explain }
 import ../game
 import ../gloss { parts_of_speech }
-import ../judge { Fault }
 import ../season { Refusal, allowed_melts }
-import ../sentence { Melt, Sentence, melted, name_word, spell }
+import ../sentence { Melt, melted, name_word, spell }
 import ../weather { Weather }
+import ./faulty { Faulty }
 import ./reason { Reason }
 import ./rival { Rival }
 import ./strays
@@ -112,27 +111,12 @@ view Refused(melt: Melt, refusal: Refusal) {
   today = game.season.sentence()
 
   if refusal is :unreadable(fault) {
-    words = melted(today, melt)
-    <Faulty words={words} fault={fault}/>
-    <Reason text={explain(fault, words)}/>
+    <Faulty words={melted(today, melt)} fault={fault}>
+      view reason(text) { <Reason text={text}/> }
+    </Faulty>
   } else {
     <Glossed/>
     word = name_word(today, melt.word_index())
     <Reason text="{word} is in the shade. {advice(game.season.weather())}"/>
   }
-}
-
-// A sentence that doesn't read, with a mark on the place where it goes wrong.
-pub view Faulty(words: Sentence, fault: Fault) {
-  <p class="line">
-    for index, word in words key index {
-      if index > 0 { " " }
-      if fault.word_index() == index {
-        <mark>{spell(word)}</mark>
-      } else {
-        <span>{spell(word)}</span>
-      }
-    }
-    if fault is :unfinished(_) { " " <mark>"…"</mark> }
-  </p>
 }

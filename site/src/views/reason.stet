@@ -1,8 +1,8 @@
 // Says why a melt was refused, in sight of the player and without moving the letters.
 import page { Rect }
 import ../game
-import ../perch { Band, perch_for }
 import ./door
+import ./perch { Band, perch_for }
 
 // The room above and below a message that has left the desk, which style.css partly fills.
 const margin = 10.0
