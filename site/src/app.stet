@@ -3,7 +3,6 @@ import widgets/toasts
 import ./copier { BrowserCopier, Copier }
 import ./game
 import ./keys
-import ./ledger
 import ./sound
 import ./speaker { Speaker, WebAudio }
 import ./views/bad_link { BadLink }
@@ -34,7 +33,7 @@ view Page() {
       <Door/>
       <Desk/>
       if game.is_closed {
-        <Closing key={ledger.name_of(game.season, date: game.hotel.date)}/>
+        <Closing key={game.venue.key().text()}/>
       } else {
         <ForecastStrip/>
       }

@@ -5,11 +5,10 @@
 // been written must always read the same.
 import codec
 import crc
-import time { Date }
 import ./hotels { most_letters }
-import ./ledger { name_of }
 import ./season { Season, letters_run_out, replay_is_exact }
 import ./sentence { Melt, letter_count, letters_in }
+import ./venue { Venue }
 
 const checksum_size = 8
 
@@ -85,53 +84,52 @@ proof fn melts_are_few_and_small(season: Season) {
 
 // Without this, a link that was cut short would give a lower score, and the same melts could be
 // shown at another hotel that happens to allow them.
-fn checksum(hotel_name: Str, melts: [u8]) -> Text {
+fn checksum(venue: Venue, melts: [u8]) -> Text {
   claim result.size == checksum_size
 
   var bytes = List<u8>()
-  bytes.put_be32(crc.crc32(crc.crc32(0, hotel_name), melts))
+  bytes.put_be32(crc.crc32(crc.crc32(0, venue.key().text()), melts))
   codec.hex(bytes)
 }
 
-spec fn is_code_for(code: [u8], season: Season, date: Date?) -> Bool {
+spec fn is_code_for(code: [u8], venue: Venue, season: Season) -> Bool {
   end = 2 * season.melts.size
   code.size == end + checksum_size
     and every i, melt in season.melts { melt_at(code[..end], i) == melt }
-    and code[end..] == checksum(name_of(season, date: date), code[..end]).bytes
+    and code[end..] == checksum(venue, code[..end]).bytes
 }
 
-pub fn write(season: Season, date: Date?) -> Text {
-  require letter_count(season.lines[0]) <= most_letters
-  claim is_code_for(result, season, date)
+pub fn write(venue: Venue, season: Season) -> Text {
+  require venue.hosts(season), letter_count(season.lines[0]) <= most_letters
+  claim is_code_for(result, venue, season)
   claim result.size <= 2 * 44 + checksum_size
 
   proof melts_are_few_and_small(season)
   melts = write_melts(season.melts)
-  melts + checksum(name_of(season, date: date), melts)
+  melts + checksum(venue, melts)
 }
 
 // The season that this code was written for, if that was at this hotel.
-pub fn read(code: Str, opening: Season, date: Date?) -> Season? {
-  require opening.day() == 1
+pub fn read(code: Str, venue: Venue) -> Season? {
   claim if result is some(season) {
-    season.continues(opening) and is_code_for(code, season, date)
+    season.continues(venue.opening) and is_code_for(code, venue, season)
   }
 
   // No season's code is turned away, and the friend gets the very season that was sent.
   claim every sent: Season {
-    if sent.opens_like(opening) and is_code_for(code, sent, date) { result == sent }
+    if sent.opens_like(venue.opening) and is_code_for(code, venue, sent) { result == sent }
   } by {
-    if sent.opens_like(opening) and is_code_for(code, sent, date) {
+    if sent.opens_like(venue.opening) and is_code_for(code, venue, sent) {
       prove read_melts(code.bytes[..code.size - checksum_size]) == sent.melts
-      replay_is_exact(opening, sent)
+      replay_is_exact(venue.opening, sent)
     }
   }
 
   end = code.size - checksum_size
   if end < 0 or end % 2 != 0 { return none }
   (text, sum) = (code.bytes[..end], code.bytes[end..])
-  if sum != checksum(name_of(opening, date: date), text).bytes { return none }
+  if sum != checksum(venue, text).bytes { return none }
   melts = try read_melts(text)
-  season = opening.after(melts)
+  season = venue.opening.after(melts)
   if season.melts == melts { season } else { none }
 }

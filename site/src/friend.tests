@@ -175,7 +175,9 @@ test "opening a challenge at a closed hotel leaves the ledger and the guest book
   season = hasty(march(1))
   finish(tab, first_of_march, season)
   before = ["ledger", "guest_book"].map(key => tab.stored(:local, key))
-  tab.visit("{march_hotel}&challenge={challenge_code.write(march(1), first_of_march)}")
+  tab.visit(
+    "{march_hotel}&challenge={challenge_code.write(hotels.venue_on(first_of_march), march(1))}"
+  )
   expect rival(tab) == "Your friend lasted 16 days. You fell short by {16 - season.day()} days."
   expect tab.texts(css(".award b")) == ["Plain stamp."]
   tab.visit(five_day_challenge)
@@ -212,10 +214,10 @@ test "a challenge shows even if it can't be saved" {
 
 test "the longest season that 44 letters allow goes through a link" {
   set_time_limit(180s)
-  opening = hotel_under("{"o ".repeat(42)}go").opening()
-  longest = search.longest_from(opening)
+  venue = hotel_under("{"o ".repeat(42)}go").venue()
+  longest = search.longest_from(venue.opening)
   address = "/?sentence={"o%20".repeat(42)}go"
-  link = links.with_challenge(address, longest, none)
+  link = links.with_challenge(address, venue, longest)
   tab = open_page(address: link)
   expect link.size <= address.size + 120 and tab.address() == address
   expect rival(tab) == "Your friend lasted 43 days."

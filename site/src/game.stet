@@ -10,13 +10,14 @@ import ./challenges { Challenges }
 import ./copier { copy_and_tell }
 import ./guest_book { GuestBook }
 import ./hotels { Hotel }
-import ./ledger { Ledger, name_of }
+import ./ledger { Ledger }
 import ./links { Link, Objection, link_to }
 import ./season { Season }
 import ./sentence { Melt }
 import ./sound
 import ./stay { Stay }
 import ./today
+import ./venue { Venue }
 
 pub live built_in = hotels.all()
 live saved = storage.slot("ledger", Ledger {}, on.outside_change: catch_up())
@@ -39,6 +40,7 @@ var stay = Stay(first_hotel(), @saved.value, @saved_challenges.value)
 pub var bad_link: Objection? = link().objection(today.date)
 
 pub live hotel = @stay.hotel
+pub live venue = @hotel.venue()
 pub live season = @stay.season
 pub live friend = @stay.friend
 pub live record = @stay.record()
@@ -54,14 +56,15 @@ pub fn dismiss_bad_link() { @bad_link = none }
 
 fn first_hotel() -> Hotel {
   if @linked_hotel is some(linked) { return linked }
-  link_to(@saved.value.last_visited).hotel(today.date) else @built_in[0]
+  link_to(@saved.value.last_key()).hotel(today.date) else @built_in[0]
 }
 
 // The hotel that opens in place of a bad link's gets no challenge.
 task open_challenge {
   (some(place), some(code)) = (copy @linked_hotel, copy @linked_challenge) else return
-  if challenge_code.read(code, place.opening(), place.date) is some(theirs) {
-    @saved_challenges.change(it => it.note(theirs, place.date))
+  linked = place.venue()
+  if challenge_code.read(code, linked) is some(theirs) {
+    @saved_challenges.change(it => it.note(linked, theirs))
     catch_up()
   } else {
     toasts.show(
@@ -74,39 +77,31 @@ task open_challenge {
 
 // The address names the hotel, and so is a link to share.
 task keep_address {
-  restart on @hotel
+  restart on @venue
 
-  if @hotel.date is some(date) {
-    router.replace("?date={date}")
-  } else {
-    router.replace("?sentence={name_of(@season).lower_ascii()}")
-  }
+  router.replace(links.usual_address(@venue))
 }
 
-pub fn best_at(place: Hotel) -> Season { @saved.value.best(place.opening(), date: place.date) }
+pub fn best_at(place: Venue) -> Season { @saved.value.best(place) }
 
 pub fn record_at(place: Hotel) -> Season {
-  place.record(best_at(place), @saved_challenges.value.friend(place.opening(), place.date))
+  place.record(best_at(place.venue()), @saved_challenges.value.friend(place.venue()))
 }
-
-pub fn best_on(date: Date) -> Season { @saved.value.best(hotels.opening_on(date), date: date) }
 
 // The latest date whose hotel has been visited, or else the first.
 pub fn latest_date() -> Date {
-  @saved.value.entries.keys().filter_map(name => Date.parse(name)).max() else first_date
+  dates = @saved.value.keys().filter_map(key => if key is :dated(date) { date } else { none })
+  dates.max() else first_date
 }
 
-// The player's best season under each carved sentence that they've played or been challenged at.
-// These aren't Hotels, since each record takes a search.
-pub fn carved_bests() -> List<Season> {
-  var bests = List<Season>()
-  for name in Set.of(@saved.value.entries.keys() + @saved_challenges.value.names()) {
-    :ready(opening) = hotels.read_draft(name) else continue
-    if @built_in.any(it => it.search_season.lines[0] == opening.sentence()) { continue }
-    bests.push(@saved.value.best(opening))
+// The carved hotels that the player has played or been challenged at.
+pub fn carved_venues() -> List<Venue> {
+  var venues = List<Venue>()
+  for key in Set.of(@saved.value.keys() + @saved_challenges.value.keys()) {
+    venues.push(hotels.carved_venue(key) else continue)
   }
 
-  bests
+  venues
 }
 
 pub fn melt(choice: Melt) {
@@ -143,7 +138,7 @@ pub action copy_challenge() {
   // A tab that was frozen may not have heard of the player's best.
   read_again()
   (address, best) = (window.origin + router.url.cut('#').0, copy @stay.best)
-  text = links.with_challenge(address, best, @hotel.date)
+  text = links.with_challenge(address, @venue, best)
   await copy_and_tell("link", text, detail: ", with your best of {best.day()} days")
 }
 
@@ -175,14 +170,14 @@ pub fn visit_today() {
 }
 
 pub fn visit_next() {
-  here = @built_in.find_where(it => it.name == @hotel.name) else -1
+  here = @built_in.find_where(it => it.venue() == @venue) else -1
   visit(@built_in[(here + 1) % @built_in.size])
 }
 
 fn finish_move() {
   dismiss_bad_link()
-  (played, date) = (@season, @hotel.date)
-  @saved.change(it => it.note(played, date: date))
+  (here, played) = (@venue, @season)
+  @saved.change(it => it.note(here, played))
 }
 
 // Another tab may have played at this hotel, and a move from the old season would erase its days.

@@ -21,36 +21,36 @@ table melts_for(ending: Ending) -> List<Melt> {
 fn stay_with(
   ending: Ending,
   date: Date?,
-  found: Ending = :long,
+  searched: Ending = :long,
   best: Ending = :open,
   friend: Ending? = none,
 ) -> Stay {
   opening = Season.open(from_source("SHE SPLAYS"), Forecast("--L")) catch _ { panic("it reads") }
+  hotel = Hotel { name: "Inn", search_season: opening.after(melts_for(searched)), date }
   var ledger = Ledger {}, challenges = Challenges()
-  for played in [best, ending] { ledger.note(opening.after(melts_for(played)), date: date) }
-  if friend is some(theirs) { challenges.note(opening.after(melts_for(theirs)), date) }
-  Stay(
-    Hotel { name: "Inn", search_season: opening.after(melts_for(found)), date },
-    ledger,
-    challenges,
-  )
+  for played in [best, ending] { ledger.note(hotel.venue(), opening.after(melts_for(played))) }
+  if friend is some(theirs) {
+    challenges.note(hotel.venue(), opening.after(melts_for(theirs)))
+  }
+
+  Stay(hotel, ledger, challenges)
 }
 
 test "gold goes by the record at that melt, even the player's own, and outlasts a longer one" {
   var book = GuestBook()
-  book.note_melt(stay_with(:short, day(0), found: :short, best: :long), day(0))
-  book.note_melt(stay_with(:long, day(1), found: :short), day(1))
-  book.note_melt(stay_with(:short, day(2), found: :short), day(2))
-  book.note_melt(stay_with(:short, day(2), found: :long), day(2))
+  book.note_melt(stay_with(:short, day(0), searched: :short, best: :long), day(0))
+  book.note_melt(stay_with(:long, day(1), searched: :short), day(1))
+  book.note_melt(stay_with(:short, day(2), searched: :short), day(2))
+  book.note_melt(stay_with(:short, day(2), searched: :long), day(2))
   expect [0, 1, 2].map(number => book.stamp(day(number))) == [:plain, :gold, :gold]
 }
 
 test "gold takes a season as long as a friend's record, and outlasts one that comes later" {
   var book = GuestBook()
-  book.note_melt(stay_with(:short, day(0), found: :short, friend: :long), day(0))
-  book.note_melt(stay_with(:long, day(1), found: :short, friend: :long), day(1))
-  book.note_melt(stay_with(:short, day(2), found: :short), day(2))
-  book.note_melt(stay_with(:short, day(2), found: :short, friend: :long), day(2))
+  book.note_melt(stay_with(:short, day(0), searched: :short, friend: :long), day(0))
+  book.note_melt(stay_with(:long, day(1), searched: :short, friend: :long), day(1))
+  book.note_melt(stay_with(:short, day(2), searched: :short), day(2))
+  book.note_melt(stay_with(:short, day(2), searched: :short, friend: :long), day(2))
   expect [0, 1, 2].map(number => book.stamp(day(number))) == [:plain, :gold, :gold]
 }
 

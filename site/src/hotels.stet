@@ -5,12 +5,13 @@ import ./judge { Fault, find_fault, reads_properly }
 import ./search { longest_from }
 import ./season { Season, is_allowed }
 import ./sentence { Melt, Sentence, from_source, letter_count, parse }
+import ./venue { Key, Venue }
 import ./weather { Forecast }
 
 // A hotel holds the whole of the season that the search found, and its own sentence and weather are
 // read from that. So a record can't be a bare number, or belong to some other sentence. Only The
 // Wayside Inn has a date.
-pub data Hotel { name: Text, search_season: Season, date: Date? = none }
+pub data Hotel { name: Text, search_season: Season, date: Date? }
 
 pub fn Hotel.title(self) -> Text {
   if @date is some(date) { wayside_title(date) } else { @name }
@@ -20,6 +21,12 @@ pub fn Hotel.opening(self) -> Season {
   claim result.day() == 1 and @search_season.continues(result)
 
   @search_season.back_to(1)
+}
+
+pub fn Hotel.venue(self) -> Venue {
+  claim result.opening == @opening() and result.date == @date
+
+  Venue { opening: @opening(), date: @date }
 }
 
 // The record to advertise to a player who has this best, and perhaps a friend's challenge. On a
@@ -61,6 +68,7 @@ pub fn all() -> List<Hotel> {
   plans.map(it => Hotel {
     name: it.name,
     search_season: opened(it.sentence, it.forecast).after(it.melts),
+    date: none,
   })
 }
 
@@ -72,13 +80,13 @@ const wayside_name = "The Wayside Inn"
 
 pub fn wayside_title(date: Date) -> Text { "{wayside_name}, {in_words(date)}" }
 
-// This takes no search, so it's cheap enough for every date of a month.
-pub fn opening_on(date: Date) -> Season {
+pub fn venue_on(date: Date) -> Venue {
   require date >= first_date
-  claim result.day() == 1 and (result.lines[0], result.forecast) == puzzle_on(date)
+  claim result.date == date and result.opening.day() == 1
+  claim (result.opening.lines[0], result.opening.forecast) == puzzle_on(date)
 
   (sentence, forecast) = puzzle_on(date)
-  opened(sentence, forecast)
+  Venue { opening: opened(sentence, forecast), date }
 }
 
 pub fn for_date(date: Date) -> Hotel {
@@ -88,7 +96,7 @@ pub fn for_date(date: Date) -> Hotel {
   claim result.date == date
     and (result.search_season.lines[0], result.search_season.forecast) == puzzle_on(date)
 
-  Hotel { name: wayside_name, search_season: longest_from(opening_on(date)), date }
+  Hotel { name: wayside_name, search_season: longest_from(venue_on(date).opening), date }
 }
 
 // More than this would be too small to read over the door.
@@ -150,5 +158,17 @@ pub fn for_sentence(text: Str) -> Hotel? {
     if hotel.search_season.lines[0] == opening.sentence() { return hotel }
   }
 
-  Hotel { name: own_name, search_season: longest_from(opening) }
+  carvers_inn(opening)
+}
+
+pub fn carvers_inn(opening: Season) -> Hotel {
+  Hotel { name: own_name, search_season: longest_from(opening), date: none }
+}
+
+// The hotel that the saves file under this key, if it's one that was carved.
+pub fn carved_venue(key: Key) -> Venue? {
+  :undated(text) = key else return none
+  :ready(opening) = read_draft(text) else return none
+  if plans.any(it => it.sentence == opening.sentence()) { return none }
+  Venue { opening, date: none }
 }

@@ -4,7 +4,8 @@ import ./almanac { first_date }
 import ./challenge_code
 import ./hotels { Draft, Hotel, most_letters }
 import ./season { Season }
-import ./sentence { letter_count }
+import ./sentence { letter_count, written }
+import ./venue { Key, Venue }
 
 // What became of a date that an address named.
 pub type Booking = open(Date) | shut(Shut)
@@ -16,7 +17,8 @@ pub fn read_date(text: Str, today: Date) -> Booking {
   claim match result {
     :shut(:not_a_date) => named is none
     :shut(:before_the_first) => named is some(date) and date.year < 2027
-    :shut(:not_yet(date)) => named == date and date.year >= 2027 and time.days_between(today, date) > 1
+    :shut(:not_yet(date)) =>
+      named == date and date.year >= 2027 and time.days_between(today, date) > 1
     :open(date) => named == date and date.year >= 2027 and time.days_between(today, date) <= 1
   }
 
@@ -60,17 +62,28 @@ pub fn Link.objection(self, today: Date) -> Objection? {
   :to_date(reason)
 }
 
+// A link to the hotel that the saves file under this key.
+pub fn link_to(key: Key) -> Link {
+  match key {
+    :dated(date) => Link { date: "{date}", sentence: "" }
+    :undated(sentence) => Link { date: "", sentence }
+  }
+}
+
+pub fn usual_address(venue: Venue) -> Href {
+  if venue.date is some(date) {
+    "?date={date}"
+  } else {
+    "?sentence={written(venue.opening.sentence()).lower_ascii()}"
+  }
+}
+
 // A hotel's usual address, which always has a query, with the player's best there.
-pub fn with_challenge(address: Str, best: Season, date: Date?) -> Text {
-  require letter_count(best.lines[0]) <= most_letters
+pub fn with_challenge(address: Str, venue: Venue, best: Season) -> Text {
+  require venue.hosts(best), letter_count(best.lines[0]) <= most_letters
 
   // It has to suit a text message.
   claim result.size <= address.size + 120
 
-  "{address}&challenge={challenge_code.write(best, date)}"
-}
-
-// The ledger names a hotel by its date or by its sentence, and no text is both.
-pub fn link_to(name: Str) -> Link {
-  Link { date: if Date.parse(name) is none { "" } else { name }, sentence: name }
+  "{address}&challenge={challenge_code.write(venue, best)}"
 }

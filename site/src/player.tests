@@ -3,6 +3,7 @@ import clock { FakeClock }
 import json
 import test_tabs { BoundingBox, BrowserTab, css, open_blank_tab, wait }
 import time { Date }
+import ./hotels
 import ./ledger { Ledger }
 import ./samples { strangers_short_way }
 import ./season { Season }
@@ -108,7 +109,7 @@ pub fn play(tab: BrowserTab, season: Season) {
 // Puts a date's season in the ledger, as another tab would.
 pub fn play_elsewhere(tab: BrowserTab, date: Date, season: Season, is_heard: Bool = true) {
   var ledger = json.decode<Ledger>(tab.stored(:local, "ledger") else "\{}")
-  ledger.note(season, date: date)
+  ledger.note(hotels.venue_on(date), season)
   tab.store(:local, "ledger", json.encode(ledger), is_heard: is_heard)
 }
 

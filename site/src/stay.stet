@@ -45,13 +45,12 @@ spec fn bears_out(longer: Season, today: Season, melt: Melt, last_day: Int) -> B
 
 // Each hotel is found as it was left, whatever challenges have been opened.
 pub fn Stay.new(take hotel: Hotel, ledger: Ledger, challenges: Challenges) -> Stay {
-  claim result.hotel == hotel and result.season == ledger.current(hotel.opening(), date: hotel.date)
-  claim result.best == ledger.best(hotel.opening(), date: hotel.date)
-  claim result.friend == challenges.friend(hotel.opening(), hotel.date)
+  claim result.hotel == hotel and result.season == ledger.current(hotel.venue())
+  claim result.best == ledger.best(hotel.venue())
+  claim result.friend == challenges.friend(hotel.venue())
 
-  season = ledger.current(hotel.opening(), date: hotel.date)
-  best = ledger.best(hotel.opening(), date: hotel.date)
-  friend = challenges.friend(hotel.opening(), hotel.date)
+  venue = hotel.venue()
+  (season, best, friend) = (ledger.current(venue), ledger.best(venue), challenges.friend(venue))
   Stay { hotel, season, best, friend, notice: :quiet }
 }
 
@@ -70,9 +69,9 @@ pub fn Stay.holds_record(self) -> Bool {
 }
 
 pub fn Stay.catch_up(edit self, ledger: Ledger, challenges: Challenges) {
-  claim @hotel == old @hotel and @season == ledger.current(@hotel.opening(), date: @hotel.date)
-  claim @best == ledger.best(@hotel.opening(), date: @hotel.date)
-  claim @friend == challenges.friend(@hotel.opening(), @hotel.date)
+  claim @hotel == old @hotel and @season == ledger.current(@hotel.venue())
+  claim @best == ledger.best(@hotel.venue())
+  claim @friend == challenges.friend(@hotel.venue())
 
   // What's played at another hotel doesn't interrupt the desk.
   claim if @season == old @season and @record() == old @record() { @notice == old @notice }

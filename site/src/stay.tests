@@ -47,7 +47,7 @@ test "any way through any hotel can be shown, hinted at and explained" (picks: [
 // A hotel whose search gave up after one melt, at SHE SLAYS THE STRINGS.
 fn easy_hotel() -> Hotel {
   opening = Season.open(from_source("SHE SPLAYS THE STRINGS"), Forecast("-"))
-  Hotel { name: "Inn", search_season: opening.after([:letter(1, 1)]) }
+  Hotel { name: "Inn", search_season: opening.after([:letter(1, 1)]), date: none }
 }
 
 test "the search keeps the record on a tie, and so does the player's earlier season" {
@@ -75,8 +75,8 @@ test "a season can join the record from another way, on the same day only" {
 test "a record that's set in another tab replaces this one's, and takes its hint away" {
   var stay = Stay(easy_hotel(), Ledger {}, Challenges()), ledger = Ledger {}
   stay.ask_for_hint()
-  ledger.note(stay.season.after([:letter(0, 0), :word(2)]))
-  ledger.note(stay.season)
+  ledger.note(stay.hotel.venue(), stay.season.after([:letter(0, 0), :word(2)]))
+  ledger.note(stay.hotel.venue(), stay.season)
   stay.catch_up(ledger, Challenges())
   expect stay.season.day() == 1 and stay.record().day() == 3 and stay.notice == :quiet
 }
@@ -95,7 +95,7 @@ test "taking the desk's hint every day reaches a built-in hotel's record" {
 
 fn challenge_of(melts: [Melt]) -> Challenges {
   var challenges = Challenges()
-  challenges.note(easy_hotel().opening().after(melts), none)
+  challenges.note(easy_hotel().venue(), easy_hotel().opening().after(melts))
   challenges
 }
 

@@ -180,7 +180,8 @@ fn had_help(tab: BrowserTab) -> Bool {
   is_shown
 }
 
-const four_days = hotels.opening_on(first_date).after([:letter(6, 3), :word(4), :letter(5, 3)])
+const four_days =
+  hotels.venue_on(first_date).opening.after([:letter(6, 3), :word(4), :letter(5, 3)])
 
 test "at any size, a tap on the ice takes no help for a second after the closing melt" {
   set_time_limit(180s)

@@ -33,7 +33,7 @@ test "so does every date of the first ten years" {
 
 test "a date's season and stamp that this release saved come back whole" {
   ledger = json.decode<Ledger>(`{"entries":{"2027-01-01":{"best":[{"letter":[2,2]}]}}}`)
-  best = ledger.best(hotels.opening_on(first_date), date: first_date)
+  best = ledger.best(hotels.venue_on(first_date))
   expect written(best.sentence()) == "CLEAR THE TALES AND BRING THE CARDS"
 
   book = json.decode<GuestBook>(`{"pages":{"2027-01-01":{"stamp":"gold","had_help":true}}}`)

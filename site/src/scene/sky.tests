@@ -57,10 +57,12 @@ test "under either sun and however the words wrap, rays fall on lit words and on
     "she swings the gold crowns",
     "{"o ".repeat(42)}go",  // This takes two rows even on the wide stage.
   ] {
-    season = hotel_under(text).search_season
+    hotel = hotel_under(text)
+    season = hotel.search_season
     for sun in [Weather.left_sun, :right_sun] {
       var ledger = Ledger {}
-      ledger.note(season.back_to(1 + (season.forecast.days.find(sun) else panic("it shines"))))
+      day = 1 + (season.forecast.days.find(sun) else panic("it shines"))
+      ledger.note(hotel.venue(), season.back_to(day))
       tab.store(:local, "ledger", json.encode(ledger))
       tab.visit("/")
       wait(1s)

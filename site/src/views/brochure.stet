@@ -5,7 +5,7 @@ import ../game
 import ../hotels { Hotel }
 import ../poem { in_sentence_case }
 import ../season { Season }
-import ../sentence { Sentence, written }
+import ../venue { Venue }
 import ./keepsake { Keepsake }
 import ./leaflet { Leaflet }
 import ./months { Months }
@@ -45,16 +45,19 @@ pub view Brochure(on.close) {
 view Listings(on.choose: Hotel) {
   <ul class="brochure">
     for hotel in game.built_in key hotel.name {
-      best = game.best_at(hotel)
-      <Listing name={hotel.name} best={best} on.choose={on.choose(hotel)}>
+      venue = hotel.venue()
+      best = game.best_at(venue)
+      <Listing name={hotel.name} venue={venue} best={best} on.choose={on.choose(hotel)}>
         <Score best={best.day()} record={game.record_at(hotel).day()}/>
       </Listing>
     }
-    for i, best in game.carved_bests() key i {
+    for i, venue in game.carved_venues() key i {
+      best = game.best_at(venue)
       <Listing
         name={hotels.own_name}
+        venue={venue}
         best={best}
-        on.choose={on.choose(carved_hotel(best.lines[0]))}
+        on.choose={on.choose(hotels.carvers_inn(venue.opening))}
       >
         if best.day() > 1 { <span class="score">"Best: {best.day()} days"</span> }
       </Listing>
@@ -62,17 +65,10 @@ view Listings(on.choose: Hotel) {
   </ul>
 }
 
-fn carved_hotel(sentence: Sentence) -> Hotel {
-  hotels.for_sentence(written(sentence)) else panic("only a sentence that can be played is listed")
-}
-
-view Listing(name: Str, best: Season, children: view(), on.choose) {
-  sentence = best.lines[0]
-  is_on_show = game.hotel.date is none and sentence == game.season.lines[0]
-
+view Listing(name: Str, venue: Venue, best: Season, children: view(), on.choose) {
   <li>
-    <button class="plain" aria-current={is_on_show} on.click={on.choose()}>
-      <span><b>{name}</b><i>{in_sentence_case(sentence)}</i></span>
+    <button class="plain" aria-current={venue == game.venue} on.click={on.choose()}>
+      <span><b>{name}</b><i>{in_sentence_case(venue.opening.sentence())}</i></span>
       children()
     </button>
     if best.day() > 1 { <Keepsake name={name} best={best}/> }

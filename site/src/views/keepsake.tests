@@ -84,8 +84,8 @@ test "every best of two days or more has its own poem, and reading it changes no
   ] {
     hotel = hotel_under(text)
     best = wander(hotel.opening(), days, edit dice)
-    ledger.note(best)
-    ledger.note(wander(hotel.opening(), min(days, 2), edit dice))
+    ledger.note(hotel.venue(), best)
+    ledger.note(hotel.venue(), wander(hotel.opening(), min(days, 2), edit dice))
     bests.push((hotel.name, best))
   }
 

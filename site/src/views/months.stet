@@ -79,7 +79,7 @@ table days_moved_by(key: Str) -> Int? {
 }
 
 view Square(date: Date, on.choose) {
-  live best = game.best_on(date)
+  live best = game.best_at(hotels.venue_on(date))
   live stamp = game.book.stamp(date)
 
   fn move_focus(event: KeyEvent) {

@@ -22,7 +22,7 @@ fn save_play(tab: BrowserTab, dates: [Date]) {
   var ledger = Ledger {}, book = GuestBook()
   for date in dates {
     hotel = hotels.for_date(date)
-    ledger.note(hotel.search_season, date: date)
+    ledger.note(hotel.venue(), hotel.search_season)
     if date.day % 3 != 0 { book.note_help(date) }
     book.note_melt(Stay(hotel, ledger, Challenges()), date)
   }
