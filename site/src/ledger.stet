@@ -1,6 +1,7 @@
 // What's kept between visits. It holds melts and never scores, and those are played again by the
 // rules, so even a ledger that has been edited by hand can only give a real season.
 import json { Json }
+import time { Date }
 import ./season { Season, replay_is_exact }
 import ./sentence { Melt }
 import ./venue { Key, Venue, keys_tell_hotels_apart }
@@ -17,6 +18,10 @@ pub Ledger is Json
 pub fn Ledger.keys(self) -> List<Key> { @entries.keys().map(text => Key.read(text)) }
 
 pub fn Ledger.last_key(self) -> Key { Key.read(@last_visited) }
+
+pub fn Ledger.latest_date(self) -> Date? {
+  @keys().filter_map(key => if key is :dated(date) { date } else { none }).max()
+}
 
 fn Ledger.entry(self, venue: Venue) -> Entry { @entries.get(venue.key().text()) else Entry {} }
 

@@ -1,4 +1,3 @@
-import time { Date }
 import ./sentence { from_source, written }
 import ./weather { Forecast }
 

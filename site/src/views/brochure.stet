@@ -4,6 +4,7 @@ import widgets/tabs
 import ../game
 import ../hotels { Hotel }
 import ../poem { in_sentence_case }
+import ../saves
 import ../season { Season }
 import ../venue { Venue }
 import ./keepsake { Keepsake }
@@ -46,13 +47,13 @@ view Listings(on.choose: Hotel) {
   <ul class="brochure">
     for hotel in game.built_in key hotel.name {
       venue = hotel.venue()
-      best = game.best_at(venue)
+      best = saves.ledger.best(venue)
       <Listing name={hotel.name} venue={venue} best={best} on.choose={on.choose(hotel)}>
-        <Score best={best.day()} record={game.record_at(hotel).day()}/>
+        <Score best={best.day()} record={hotel.record(best, saves.challenges.friend(venue)).day()}/>
       </Listing>
     }
-    for i, venue in game.carved_venues() key i {
-      best = game.best_at(venue)
+    for i, venue in carved_venues() key i {
+      best = saves.ledger.best(venue)
       <Listing
         name={hotels.own_name}
         venue={venue}
@@ -63,6 +64,16 @@ view Listings(on.choose: Hotel) {
       </Listing>
     }
   </ul>
+}
+
+// The carved hotels that the player has played or been challenged at, each once.
+fn carved_venues() -> List<Venue> {
+  var venues = List<Venue>()
+  for key in Set.of(saves.ledger.keys() + saves.challenges.keys()) {
+    venues.push(hotels.carved_venue(key) else continue)
+  }
+
+  venues
 }
 
 view Listing(name: Str, venue: Venue, best: Season, children: view(), on.choose) {

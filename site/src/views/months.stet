@@ -5,6 +5,7 @@ import ../almanac { first_date, in_words }
 import ../game
 import ../guest_book { Stamp }
 import ../hotels
+import ../saves
 import ../today
 import ./keepsake { Keepsake }
 import ./stamp { StampMark, Streak, label_of }
@@ -18,11 +19,11 @@ pub view Months(on.choose: Date) {
   live month = @turned_to else @this_month
 
   // A link to tomorrow, or a clock that went back, can leave something to show in a later month.
-  live last_month = max(@this_month, game.latest_date().year_month())
+  live last_month = max(@this_month, (saves.ledger.latest_date() else first_date).year_month())
 
   task catch_up {
     _ = today.refresh()
-    game.read_again()
+    saves.read_again()
   }
 
   fn can_turn(months: Int) -> Bool {
@@ -79,8 +80,8 @@ table days_moved_by(key: Str) -> Int? {
 }
 
 view Square(date: Date, on.choose) {
-  live best = game.best_at(hotels.venue_on(date))
-  live stamp = game.book.stamp(date)
+  live best = saves.ledger.best(hotels.venue_on(date))
+  live stamp = saves.book.stamp(date)
 
   fn move_focus(event: KeyEvent) {
     days = days_moved_by(event.key) else return

@@ -2,8 +2,8 @@
 import icons { Icon }
 import time { Date }
 import ../almanac { in_words }
-import ../game
 import ../guest_book { Stamp }
+import ../saves
 import ../today
 
 pub table label_of(stamp: Stamp) -> Str {
@@ -18,12 +18,12 @@ pub view StampMark(stamp: Stamp) {
 }
 
 pub view Streak() {
-  <p class="streak">"Streak " <strong>{game.book.streak(today.date)}</strong></p>
+  <p class="streak">"Streak " <strong>{saves.book.streak(today.date)}</strong></p>
 }
 
 // What the date has earned so far, which may have been in an earlier season.
 pub view Award(date: Date) {
-  live stamp = game.book.stamp(date)
+  live stamp = saves.book.stamp(date)
 
   <div class="award" role="status">
     if @stamp is some(stamp) { <StampMark stamp={stamp}/> }
@@ -31,7 +31,7 @@ pub view Award(date: Date) {
       <b>
         if @stamp is some(stamp) { "{label_of(stamp)}." } else { "No stamp." }
       </b>
-      " {remark(@stamp, game.book.had_help(date), date, today.date)}"
+      " {remark(@stamp, saves.book.had_help(date), date, today.date)}"
     </p>
     <Streak/>
   </div>
