@@ -1,14 +1,9 @@
 // The game that's being played, and all that the player can do to it.
-import browser
-import router
 import widgets/toasts
 import ./almanac { first_date, in_words }
-import ./challenge_code
-import ./copier { copy_and_tell }
+import ./arrival
 import ./hotels { Hotel }
-import ./links { Link, Objection, link_to }
 import ./saves
-import ./season { Season }
 import ./sentence { Melt }
 import ./sound
 import ./stay { Stay }
@@ -16,56 +11,17 @@ import ./today
 
 pub live built_in = hotels.all()
 
-// These are read once, since the address soon goes back to the hotel's usual one.
-var linked_hotel: Hotel? = link().hotel(today.date)
-var linked_challenge: Text? = router.query("challenge")
-
-var stay = Stay(first_hotel(), saves.ledger, saves.challenges)
-
-// What's wrong with the link that opened the page, until the player has moved on.
-pub var bad_link: Objection? = link().objection(today.date)
+var stay = Stay(arrival.hotel() else @built_in[0], saves.ledger, saves.challenges)
 
 pub live hotel = @stay.hotel
 pub live venue = @hotel.venue()
 pub live season = @stay.season
+pub live best = @stay.best
 pub live friend = @stay.friend
 pub live record = @stay.record()
 pub live holds_record = @stay.holds_record()
 pub live notice = @stay.notice
 pub live is_closed = @season.is_over()
-
-fn link() -> Link {
-  Link { date: router.query("date") else "", sentence: router.query("sentence") else "" }
-}
-
-pub fn dismiss_bad_link() { @bad_link = none }
-
-fn first_hotel() -> Hotel {
-  if @linked_hotel is some(linked) { return linked }
-  link_to(saves.ledger.last_key()).hotel(today.date) else @built_in[0]
-}
-
-// The hotel that opens in place of a bad link's gets no challenge.
-task open_challenge {
-  (some(place), some(code)) = (copy @linked_hotel, copy @linked_challenge) else return
-  linked = place.venue()
-  if challenge_code.read(code, linked) is some(theirs) {
-    saves.note_challenge(linked, theirs)
-  } else {
-    toasts.show(
-      "That link’s challenge can’t be read. Ask for it again.",
-      kind: :error,
-      duration: 10s,
-    )
-  }
-}
-
-// The address names the hotel, and so is a link to share.
-task keep_address {
-  restart on @venue
-
-  router.replace(links.usual_address(@venue))
-}
 
 pub fn melt(choice: Melt) {
   if catch_up_before_move() == :other_season { return }
@@ -88,16 +44,6 @@ pub fn ask_for_hint() {
 // The player has been shown a hint or the record, so this hotel's stamp can no longer turn gold.
 pub fn note_help() {
   if @hotel.date is some(date) { saves.note_help(date) }
-}
-
-pub action copy_challenge() {
-  overlap if running
-
-  // A tab that was frozen may not have heard of the player's best.
-  saves.read_again()
-  (address, best) = (window.origin + router.url.cut('#').0, copy @stay.best)
-  text = links.with_challenge(address, @venue, best)
-  await copy_and_tell("link", text, detail: ", with your best of {best.day()} days")
 }
 
 pub fn undo() {
@@ -133,7 +79,7 @@ pub fn visit_next() {
 }
 
 fn finish_move() {
-  dismiss_bad_link()
+  arrival.dismiss_bad_link()
   saves.note_season(copy @venue, copy @season)
 }
 

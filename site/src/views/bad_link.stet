@@ -1,12 +1,12 @@
 // Says why the page didn't open the hotel that its link named.
 import icons { Icon }
 import ../almanac { first_date, in_words }
-import ../game
+import ../arrival
 import ../links { Shut }
 import ./verdict { Verdict }
 
 pub view BadLink() {
-  objection = game.bad_link else return
+  objection = arrival.bad_link else return
 
   <div class="bad-link" role="alert">
     <div>
@@ -21,7 +21,7 @@ pub view BadLink() {
         }
       }
     </div>
-    <button class="ghost icon" aria-label="Dismiss" on.click={game.dismiss_bad_link()}>
+    <button class="ghost icon" aria-label="Dismiss" on.click={arrival.dismiss_bad_link()}>
       <Icon name={icons.x}/>
     </button>
   </div>

@@ -4,6 +4,7 @@ import ../game
 import ../gloss { parts_of_speech }
 import ../season { Refusal, allowed_melts }
 import ../sentence { Melt, melted, name_word, spell }
+import ../sharing
 import ../weather { Weather }
 import ./faulty { Faulty }
 import ./reason { Reason }
@@ -44,7 +45,7 @@ pub view Desk() {
         <Icon name={icons.snowflake}/>"Start over"
       </button>
       if game.is_closed {
-        <button class="challenge" on.click={game.copy_challenge()}>
+        <button class="challenge" on.click={sharing.copy_challenge()}>
           <Icon name={icons.swords}/>"Challenge a friend"
         </button>
         <button class="primary end" on.click={game.visit_next()}>
